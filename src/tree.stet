@@ -1,0 +1,132 @@
+// An index of segments that finds what's near a point or a path without looking at all of them.
+//
+// Each node is a capsule: a spine, and a radius that holds all of the node's segments. A capsule
+// hugs a slanted or gently curved outline, where an upright box would be mostly empty.
+
+import sorted
+import ./geometry { Point, Segment, closest_approach, distance }
+
+const leaf_size = 4
+
+// A segment, and its position in the list that the tree was built from.
+pub data Edge { segment: Segment, rank: Int }
+
+// Edges that are close in the plane tend to be close in `edges`. The root is the last node.
+pub type Tree { pub readonly edges: List<Edge>, nodes: List<Node> }
+
+data Node { spine: Segment, radius: F64, contents: Contents }
+
+// A range of the tree's edges, or two of its nodes.
+type Contents = leaf(Int, Int) | fork(Int, Int)
+
+// One of the tree's edges, and its distance from some point.
+pub data Neighbor { edge: Int, distance: F64 }
+
+pub fn Tree.new(segments: [Segment]) -> Tree {
+  require not segments.is_empty()
+
+  var edges = List.filled_by(segments.size, rank => Edge { segment: segments[rank], rank })
+  var nodes = List<Node>()
+  _ = add_node(edit nodes, edit edges, 0)
+  Tree { edges, nodes }
+}
+
+// Adds a node for the edges that start at `offset` in the tree's list, and returns its index.
+fn add_node(edit nodes: List<Node>, edit edges: [Edge], offset: Int) -> Int {
+  spine = spine_of(edges)
+  radius = radius_around(spine, edges)
+  contents: Contents = if edges.size <= leaf_size {
+    :leaf(offset, offset + edges.size)
+  } else {
+    half = edges.size / 2
+    axis = widest_axis(edges)
+    sorted.select_nth(edit edges, half, (a, b) => a.middle().dot(axis) < b.middle().dot(axis))
+    left = add_node(edit nodes, edit edges[..half], offset)
+    right = add_node(edit nodes, edit edges[half..], offset + half)
+    :fork(left, right)
+  }
+
+  nodes.push(Node { spine, radius, contents })
+  nodes.size - 1
+}
+
+fn Edge.middle(self) -> Point { (@segment.start + @segment.end) * 0.5 }
+
+// The outermost points that have been seen.
+data Extremes { left: Point, right: Point, bottom: Point, top: Point }
+
+fn Extremes.new(point: Point) -> Extremes {
+  Extremes { left: point, right: point, bottom: point, top: point }
+}
+
+fn Extremes.add(edit self, point: Point) {
+  if point.x < @left.x { @left = point }
+  if point.x > @right.x { @right = point }
+  if point.y < @bottom.y { @bottom = point }
+  if point.y > @top.y { @top = point }
+}
+
+fn Extremes.is_wide(self) -> Bool { @right.x - @left.x >= @top.y - @bottom.y }
+
+fn spine_of(edges: [Edge]) -> Segment {
+  var ends = Extremes(edges[0].segment.start)
+  for edge in edges {
+    ends.add(edge.segment.start)
+    ends.add(edge.segment.end)
+  }
+
+  if ends.is_wide() { return Segment { start: ends.left, end: ends.right } }
+  Segment { start: ends.bottom, end: ends.top }
+}
+
+fn radius_around(spine: Segment, edges: [Edge]) -> F64 {
+  var radius = 0.0
+  for edge in edges {
+    farther_end = max(distance(spine, edge.segment.start), distance(spine, edge.segment.end))
+    radius = max(radius, farther_end)
+  }
+
+  radius
+}
+
+// The axis that the edges' middles are most spread along.
+fn widest_axis(edges: [Edge]) -> Point {
+  var middles = Extremes(edges[0].middle())
+  for edge in edges { middles.add(edge.middle()) }
+  if middles.is_wide() { Point { x: 1.0, y: 0.0 } } else { Point { x: 0.0, y: 1.0 } }
+}
+
+pub fn Tree.segment(self, edge: Int) -> Segment { @edges[edge].segment }
+
+// The edge that's nearest to a point. The nearer that the edge `hint` is, the sooner it's found.
+//
+// A node's clearance can be 52u too large (38u for the spine, 12u for the radius and 2u to subtract
+// them), so the distance is within that of the true least one.
+pub fn Tree.nearest(self, point: Point, hint: Int) -> Neighbor {
+  var nearest = Neighbor { edge: hint, distance: distance(@segment(hint), point) }
+  @find_nearer(@nodes.size - 1, point, edit nearest)
+  nearest
+}
+
+fn Tree.find_nearer(self, node: Int, point: Point, edit nearest: Neighbor) {
+  match @nodes[node].contents {
+    :leaf(from, to) => {
+      for edge in from..to {
+        candidate = Neighbor { edge, distance: distance(@segment(edge), point) }
+        if candidate.distance < nearest.distance { nearest = candidate }
+      }
+    }
+    :fork(left, right) => {
+      var children = [(left, @clearance(left, point)), (right, @clearance(right, point))]
+      if children[1].1 < children[0].1 { children.swap(0, 1) }
+      for (child, clearance) in children {
+        if max(clearance, 0.0) < nearest.distance { @find_nearer(child, point, edit nearest) }
+      }
+    }
+  }
+}
+
+// How far a point is outside a node's capsule. It's negative inside.
+fn Tree.clearance(self, node: Int, point: Point) -> F64 {
+  distance(@nodes[node].spine, point) - @nodes[node].radius
+}
