@@ -1,0 +1,48 @@
+// Two outlines, scaled alike and indexed. A scene doesn't know how the caller listed the segments.
+
+import ./bounds { Bounds }
+import ./farthest { farthest_point }
+import ./geometry { Segment }
+import ./probe { Probe, Sample }
+import ./scale { Scale }
+import ./tree { Tree }
+
+// One of the two outlines, by its place among the arguments.
+pub type Side = first | second
+
+pub fn Side.other(self) -> Side {
+  if self is :first { :second } else { :first }
+}
+
+pub data Scene { scale: Scale, first: Tree, second: Tree, is_exact_match: Bool }
+
+pub fn Scene.new(first: [Segment], second: [Segment]) -> Scene {
+  scale = Scale(first, second)
+  Scene {
+    scale,
+    first: Tree(first.map(segment => scale.apply(segment))),
+    second: Tree(second.map(segment => scale.apply(segment))),
+    is_exact_match: first == second,
+  }
+}
+
+pub fn Scene.tree(self, side: Side) -> read Tree {
+  if side is :first { @first } else { @second }
+}
+
+pub fn Scene.probe(self, side: Side) -> Probe {
+  Probe { source: @tree(side), target: @tree(side.other()) }
+}
+
+// The point on one side that's farthest from the other.
+pub fn Scene.farthest(self, side: Side) -> Sample {
+  probe = @probe(side)
+  if @is_exact_match { return probe.sample(0, 0, hint: 0) }  // Any point will do.
+  farthest_point(probe, probe.whole_edges())
+}
+
+pub fn Scene.bounds(self, peak: Sample) -> Bounds {
+  // This needs no margin, so an unchanged outline passes even a tolerance of 0.
+  if @is_exact_match { return Bounds { lower: 0.0, upper: 0.0 } }
+  @scale.bounds_around(peak.nearest.distance)
+}
