@@ -130,3 +130,28 @@ fn Tree.find_nearer(self, node: Int, point: Point, edit nearest: Neighbor) {
 fn Tree.clearance(self, node: Int, point: Point) -> F64 {
   distance(@nodes[node].spine, point) - @nodes[node].radius
 }
+
+// One of the tree's edges, and how far along some path that comes closest to it.
+pub data Contact { edge: Int, fraction: F64 }
+
+// Any edge that a path comes within `reach` of. If there's none, all of the path is truly more than
+// reach - 2 * noise from every edge.
+pub fn Tree.contact(self, path: Segment, reach: F64) -> Contact? {
+  @contact_in(@nodes.size - 1, path, reach)
+}
+
+fn Tree.contact_in(self, node: Int, path: Segment, reach: F64) -> Contact? {
+  Node { spine, radius, contents } = @nodes[node]
+  if closest_approach(path, spine).distance - radius > reach { return none }
+  match contents {
+    :leaf(from, to) => {
+      for edge in from..to {
+        closest = closest_approach(path, @segment(edge))
+        if closest.distance <= reach { return Contact { edge, fraction: closest.fraction } }
+      }
+
+      none
+    }
+    :fork(left, right) => @contact_in(left, path, reach) else @contact_in(right, path, reach)
+  }
+}

@@ -14,3 +14,16 @@ test "the nearest edge is as near as any in a plain list" (seed: u32, layout: La
     expect segments.all(segment => distance(segment, point) >= nearest.distance - noise)
   }
 }
+
+test "a path has a contact if it reaches any edge in a plain list" (seed: u32, layout: Layout) {
+  var rng = random.new(seed)
+  stubs = random_segments(edit rng, layout, 1 + seed % 100)
+    .map(segment => Segment { start: segment.start, end: segment.point_at(0.02) })
+  tree = Tree(stubs)
+  for path in random_segments(edit rng, layout, 10) {
+    least = stubs.map(stub => closest_approach(path, stub).distance).sorted()[0]
+    expect tree.contact(path, least - 2.0 * noise) is none
+    expect tree.contact(path, least + 2.0 * noise) is some(found)
+      and distance(tree.segment(found.edge), path.point_at(found.fraction)) <= least + 2.0 * noise
+  }
+}
