@@ -4,10 +4,10 @@
 
 pub module
 
-import ./src/bounds
+import ./src/bounds { is_above }
 import ./src/geometry { nearest_fraction }
 import ./src/outline { Outline }
-import ./src/probe { Sample, fraction_of }
+import ./src/probe { Sample, Span, fraction_of }
 import ./src/scene { Scene }
 
 // `Point { x, y }`, which is std's `vectors.Vec2<F64>`.
@@ -44,22 +44,49 @@ pub data Measurement {
   rounding: F64,
 }
 
-// An outline that has no segments, or has a NaN or an infinity in the segment with this index.
-pub type InvalidOutline = empty(Side) | not_finite(Side, Int)
+// Part of one segment, all of which is beyond the tolerance. `start` and `end` both name that
+// segment, and are in its direction. `gap` is how far the stretch gets from the other outline.
+pub data Stretch { start: Spot, end: Spot, gap: Gap }
 
-InvalidOutline is Shown {
+// There are stretches only if the verdict is `:failed`. They're in order of side, segment and
+// fraction, and hold every point that's more than `measurement.rounding` beyond the tolerance.
+pub data Report { verdict: Verdict, measurement: Measurement, stretches: List<Stretch> }
+
+pub type InvalidInput =
+  // Nothing has a distance to an outline with no segments.
+  | empty(Side)
+  // The segment with this index has a NaN or an infinity.
+  | not_finite(Side, Int)
+  // The tolerance is negative or a NaN.
+  | bad_tolerance
+
+InvalidInput is Shown {
   fn text(self) -> LogLine {
     match self {
       :empty(side) => "the {side} outline has no segments"
       :not_finite(side, index) => "segment {index} of the {side} outline isn't finite"
+      :bad_tolerance => "the tolerance has to be 0 or more"
     }
   }
 }
 
 // Measures the Hausdorff distance between two outlines.
-pub fn measure(first: [Segment], second: [Segment]) -> Measurement fails InvalidOutline {
+pub fn measure(first: [Segment], second: [Segment]) -> Measurement fails InvalidInput {
   comparison = Comparison(first, second)
   comparison.measurement()
+}
+
+// Checks that no point of either outline is more than `tolerance` from the other, and if that
+// fails, lists the stretches that are.
+pub fn check(first: [Segment], second: [Segment], tolerance: F64) -> Report fails InvalidInput {
+  if tolerance.is_nan() or tolerance < 0.0 { fail :bad_tolerance }
+  comparison = Comparison(first, second)
+  measurement = comparison.measurement()
+  verdict = measurement.worst.bounds.verdict(tolerance)
+  if verdict is not :failed { return Report { verdict, measurement, stretches: [] } }
+
+  stretches = comparison.stretches(:first, tolerance) + comparison.stretches(:second, tolerance)
+  Report { verdict, measurement, stretches }
 }
 
 // A scene, and what's needed to report on it in the caller's terms.
@@ -73,7 +100,7 @@ fn Comparison.new(first_segments: [Segment], second_segments: [Segment]) -> Comp
   Comparison { scene: Scene(first.segments, second.segments), first, second }
 }
 
-fn validate(side: Side, segments: [Segment]) fails InvalidOutline {
+fn validate(side: Side, segments: [Segment]) fails InvalidInput {
   if segments.is_empty() { fail :empty(side) }
   for index, segment in segments {
     if not (is_finite(segment.start) and is_finite(segment.end)) { fail :not_finite(side, index) }
@@ -85,8 +112,21 @@ fn is_finite(point: Point) -> Bool { point.x.is_finite() and point.y.is_finite()
 fn Comparison.measurement(self) -> Measurement {
   from_first = @gap(:first, @scene.farthest(:first))
   from_second = @gap(:second, @scene.farthest(:second))
-  worst = if from_second.bounds.upper > from_first.bounds.upper { from_second } else { from_first }
+  worst = if is_above(from_second.bounds, from_first.bounds) { from_second } else { from_first }
   Measurement { worst, from_first, from_second, rounding: @scene.scale.rounding() }
+}
+
+fn Comparison.stretches(self, side: Side, tolerance: F64) -> List<Stretch> {
+  var stretches = @scene.strays(side, tolerance).map(span => @stretch(side, span))
+  stretches.sort_by(stretch => (stretch.start.segment, stretch.start.fraction))
+  stretches
+}
+
+fn Comparison.stretch(self, side: Side, span: Span) -> Stretch {
+  from = @spot(side, span.edge, fraction_of(span.from))
+  to = @spot(side, span.edge, fraction_of(span.to))
+  (start, end) = if from.fraction <= to.fraction { (from, to) } else { (to, from) }
+  Stretch { start, end, gap: @gap(side, @scene.farthest_in(side, span)) }
 }
 
 fn Comparison.gap(self, side: Side, peak: Sample) -> Gap {

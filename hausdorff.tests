@@ -41,5 +41,57 @@ test "an outline that's empty or isn't finite is refused" {
   expect measure(road, [road[0], line(0.0, 0.0, 0.0, bad)]) fails :not_finite(:second, 1)
 }
 
-expect "{InvalidOutline.empty(:first)}" == "the first outline has no segments"
-expect "{InvalidOutline.not_finite(:second, 3)}" == "segment 3 of the second outline isn't finite"
+test "a check passes or fails unless the tolerance is within rounding of the distance" {
+  (tolerance, verdict) = each(
+    (3.0 + 1e-11, Verdict.passed),
+    (F64.infinity(), Verdict.passed),
+    (3.0, Verdict.undecided),
+    (3.0 - 1e-11, Verdict.failed),
+  )
+
+  report = check(road, broken_road, tolerance)
+  expect report.verdict == verdict and report.stretches.size == Int(verdict is :failed)
+  expect report.measurement == measure(road, broken_road)
+}
+
+test "stretches come from both sides, in the caller's order and directions" {
+  spur = line(9.0, 4.0, 9.0, 0.0)
+  stretches = check(road, broken_road + [spur, spur], 1.0).stretches
+  expect stretches.map(stretch => (stretch.start.side, stretch.start.segment))
+    == [(Side.first, 0), (Side.second, 2), (Side.second, 3)]
+  expect is_at(stretches[0].start, 3.0, 0.0) and is_at(stretches[0].end, 7.0, 0.0)
+  expect is_at(stretches[1].start, 9.0, 4.0) and is_at(stretches[1].end, 9.0, 1.0)
+  expect holds(stretches[0].gap, 3.0) and holds(stretches[1].gap, 4.0)
+}
+
+test "an edge that's exactly at the tolerance isn't listed" {
+  stretches = check(road, [line(0.0, 1.0, 10.0, 1.0), dot(5.0, 2.0)], 1.0).stretches
+  expect stretches is [only] and only.start.side == :second and only.start.segment == 1
+}
+
+test "a tolerance of 0 lists just what the outlines don't share" {
+  expect check(road, road, 0.0).verdict == :passed
+  expect check(road, broken_road, 0.0).stretches is [only]
+    and is_at(only.start, 2.0, 0.0)
+    and is_at(only.end, 8.0, 0.0)
+}
+
+test "a tolerance that's negative or a NaN is refused" {
+  expect check(road, road, each(-1e-300, F64.nan())) fails :bad_tolerance
+}
+
+test "outlines at the ends of the floats are judged rightly" {
+  most = F64.max_value()
+  diagonal = [line(-most, -most, most, most)]
+  expect check(diagonal, [dot(most, most)], most).verdict == :undecided  // No bound can be higher.
+
+  report = check(diagonal, [dot(most, most)], most.nextafter(0.0))
+  expect report.measurement.worst.bounds == Bounds { lower: most, upper: F64.infinity() }
+  expect report.stretches is [only]
+    and only.start.point.x == -most
+    and only.end.fraction.is_near(1.0 - 0.125.sqrt(), 1e-12)
+}
+
+expect "{InvalidInput.bad_tolerance}" == "the tolerance has to be 0 or more"
+expect "{InvalidInput.empty(:first)}" == "the first outline has no segments"
+expect "{InvalidInput.not_finite(:second, 3)}" == "segment 3 of the second outline isn't finite"

@@ -4,6 +4,9 @@ pub data Bounds { lower: F64, upper: F64 } where 0.0 <= lower <= upper
 
 pub type Verdict = passed | failed | undecided
 
+// Distances that differ in their last bits can round to the same upper bound, so both are compared.
+pub fn is_above(a: Bounds, b: Bounds) -> Bool { (a.upper, a.lower) > (b.upper, b.lower) }
+
 // Whether the distance is at most the tolerance.
 pub fn Bounds.verdict(self, tolerance: F64) -> Verdict {
   claim (result is :passed) == (@upper <= tolerance)

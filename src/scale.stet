@@ -31,6 +31,8 @@ pub fn Scale.apply(self, segment: Segment) -> Segment {
   Segment { start: shifted(segment.start, -@exponent), end: shifted(segment.end, -@exponent) }
 }
 
+pub fn Scale.apply_to_length(self, length: F64) -> F64 { length.ldexp(-@exponent) }
+
 pub fn Scale.restore(self, point: Point) -> Point { shifted(point, @exponent) }
 
 fn shifted(point: Point, exponent: Int) -> Point { point.map(number => number.ldexp(exponent)) }

@@ -3,8 +3,9 @@
 import ./bounds { Bounds }
 import ./farthest { farthest_point }
 import ./geometry { Segment }
-import ./probe { Probe, Sample }
+import ./probe { Probe, Sample, Span }
 import ./scale { Scale }
+import ./strays { stray_spans }
 import ./tree { Tree }
 
 // One of the two outlines, by its place among the arguments.
@@ -39,6 +40,15 @@ pub fn Scene.farthest(self, side: Side) -> Sample {
   probe = @probe(side)
   if @is_exact_match { return probe.sample(0, 0, hint: 0) }  // Any point will do.
   farthest_point(probe, probe.whole_edges())
+}
+
+pub fn Scene.farthest_in(self, side: Side, span: Span) -> Sample {
+  farthest_point(@probe(side), [span])
+}
+
+// The spans of one side that are beyond a tolerance, which is in the caller's units.
+pub fn Scene.strays(self, side: Side, tolerance: F64) -> List<Span> {
+  stray_spans(@probe(side), @scale.apply_to_length(tolerance))
 }
 
 pub fn Scene.bounds(self, peak: Sample) -> Bounds {

@@ -1,7 +1,7 @@
 // The rules in NOTES.md, on random outlines, with exact arithmetic as the judge.
 
 import random { Rng }
-import ../hausdorff { Gap, Segment, Side, Spot, measure }
+import ../hausdorff { Gap, Measurement, Report, Segment, Side, Spot, Stretch, check, measure }
 import ./exact { Part, is_beyond, is_within }
 import ./shapes { Layout, dot, random_segments }
 
@@ -78,12 +78,129 @@ test "the true distance is between the bounds" (seed: u32, layout: Layout, magni
   expect found.worst == found.from_first or found.worst == found.from_second
 }
 
-test "order and direction change no bound or witness point" (seed: u32, layout: Layout) {
+fn expect_stretches_stray(outlines: Outlines, report: Report, tolerance: F64) {
+  rounding = report.measurement.rounding
+  for stretch in report.stretches {
+    Stretch { start, end, gap } = stretch
+    expect [end, gap.farthest].all(
+      spot => spot.side == start.side and spot.segment == start.segment
+    )
+    expect start.fraction <= gap.farthest.fraction <= end.fraction
+    expect_on_its_segment(outlines, start, rounding)
+    expect_on_its_segment(outlines, end, rounding)
+    expect_witnessed(outlines, start.side, gap, rounding)
+
+    segment = outlines.on(start.side)[start.segment]
+    part = Part { segment, from: start.fraction, to: end.fraction }
+    others = outlines.on(start.side.other())
+    expect is_beyond(part, others, tolerance) and is_within(part, others, gap.bounds.upper)
+  }
+}
+
+// The parts of one side that are in no stretch.
+fn unlisted_parts(outlines: Outlines, side: Side, stretches: [Stretch]) -> List<Part> {
+  var parts = List<Part>()
+  for index, segment in outlines.on(side) {
+    var from = 0.0
+    for stretch in stretches {
+      if stretch.start.side != side or stretch.start.segment != index { continue }
+      to = stretch.start.fraction
+      expect from < to or from == 0.0
+      if from < to { parts.push(Part { segment, from, to }) }
+      from = stretch.end.fraction
+    }
+
+    if from < 1.0 { parts.push(Part { segment, from }) }
+  }
+
+  parts
+}
+
+fn expect_right_stretches(outlines: Outlines, tolerance: F64) {
+  report = check(outlines.first, outlines.second, tolerance)
+  expect report.stretches.is_empty() == (report.verdict is not :failed)
+  expect_stretches_stray(outlines, report, tolerance)
+
+  allowance = report.measurement.rounding * match report.verdict {
+    :passed => 0.0
+    :failed => 1.0
+    :undecided => 2.0
+  }
+
+  for side in Side.all {
+    for part in unlisted_parts(outlines, side, report.stretches) {
+      expect is_within(part, outlines.on(side.other()), tolerance + allowance)
+    }
+  }
+}
+
+type Tolerance = zero | grid_step | part_of_the_gap | just_failing | near_the_bounds
+
+fn tolerance_for(edit rng: Rng, kind: Tolerance, found: Measurement, magnitude: Magnitude) -> F64 {
+  lower = found.worst.bounds.lower
+  match kind {
+    :zero => 0.0
+    :grid_step => magnitude.factor / 4.0
+    :part_of_the_gap => lower * rng.float()
+    :just_failing => lower.nextafter(0.0)
+    :near_the_bounds => lower + 3.0 * found.rounding * rng.float()
+  }
+}
+
+test "the stretches are what strays" (
+  seed: u32,
+  layout: Layout,
+  magnitude: Magnitude,
+  kind: Tolerance,
+) {
+  var rng = random.new(seed)
+  outlines = random_outlines(edit rng, layout, magnitude, 6)
+  found = measure(outlines.first, outlines.second)
+  expect_right_stretches(outlines, tolerance_for(edit rng, kind, found, magnitude))
+}
+
+type FewSegments = List<Segment> where it.size <= 3
+
+test "any floats at all are checked rightly or refused" (
+  first: FewSegments,
+  second: FewSegments,
+  tolerance: F64,
+) {
+  is_finite = (first + second).all(segment => {
+    [segment.start.x, segment.start.y, segment.end.x, segment.end.y].all(x => x.is_finite())
+  })
+
+  if is_finite and first.size > 0 and second.size > 0 and tolerance >= 0.0 {
+    expect_right_stretches(Outlines { first, second }, tolerance)
+  } else {
+    expect check(first, second, tolerance) fails _
+  }
+}
+
+fn stretch_ends(report: Report) -> List<(F64, F64)> {
+  report.stretches
+    .flat_map(stretch => [stretch.start, stretch.end].map(spot => (spot.point.x, spot.point.y)))
+    .sorted()
+}
+
+fn expect_order_ignored(seed: u32, layout: Layout, kind: Tolerance) {
   var rng = random.new(seed)
   Outlines { first, second } = random_outlines(edit rng, layout, :ordinary, 40)
-  before = measure(first, second).worst
-  after = measure(rearranged(edit rng, first), rearranged(edit rng, second)).worst
-  expect before.bounds == after.bounds and before.bounds == measure(second, first).worst.bounds
-  expect before.farthest.point == after.farthest.point
-  expect before.nearest.point == after.nearest.point
+  tolerance = tolerance_for(edit rng, kind, measure(first, second), :ordinary)
+  before = check(first, second, tolerance)
+  after = check(rearranged(edit rng, first), rearranged(edit rng, second), tolerance)
+  expect before.verdict == after.verdict and stretch_ends(before) == stretch_ends(after)
+
+  Gap { bounds, farthest, nearest } = before.measurement.worst
+  expect bounds == after.measurement.worst.bounds and bounds == measure(second, first).worst.bounds
+  expect farthest.point == after.measurement.worst.farthest.point
+  expect nearest.point == after.measurement.worst.nearest.point
+}
+
+test "order and direction change no result" (seed: u32, layout: Layout, kind: Tolerance) {
+  expect_order_ignored(seed, layout, kind)
+}
+
+test "the worst gap has the higher lower bound when the upper bounds tie" {
+  expect_order_ignored(2576773651, :grid, :zero)
 }
