@@ -70,6 +70,18 @@ InvalidInput is Shown {
   }
 }
 
+// The segments that join each point to the next, so that segment i starts at point i. A lone point
+// gives one segment of no length.
+pub fn polyline(points: [Point]) -> List<Segment> {
+  if points is [only] { return [Segment { start: only, end: only }] }
+  List.filled_by(max(points.size - 1, 0), i => Segment { start: points[i], end: points[i + 1] })
+}
+
+// Like `polyline`, with a last segment that returns to the first point.
+pub fn polygon(points: [Point]) -> List<Segment> {
+  List.filled_by(points.size, i => Segment { start: points[i], end: points[(i + 1) % points.size] })
+}
+
 // Measures the Hausdorff distance between two outlines.
 pub fn measure(first: [Segment], second: [Segment]) -> Measurement fails InvalidInput {
   comparison = Comparison(first, second)

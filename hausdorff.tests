@@ -92,6 +92,14 @@ test "outlines at the ends of the floats are judged rightly" {
     and only.end.fraction.is_near(1.0 - 0.125.sqrt(), 1e-12)
 }
 
+test "points are joined in order" {
+  points = [Point { x: 0.0, y: 0.0 }, Point { x: 1.0, y: 0.0 }, Point { x: 1.0, y: 2.0 }]
+  expect polyline(points) == [line(0.0, 0.0, 1.0, 0.0), line(1.0, 0.0, 1.0, 2.0)]
+  expect polygon(points) == polyline(points) + [line(1.0, 2.0, 0.0, 0.0)]
+  expect polyline(points[..1]) == [dot(0.0, 0.0)] and polygon(points[..1]) == [dot(0.0, 0.0)]
+  expect polyline([]).is_empty() and polygon([]).is_empty()
+}
+
 expect "{InvalidInput.bad_tolerance}" == "the tolerance has to be 0 or more"
 expect "{InvalidInput.empty(:first)}" == "the first outline has no segments"
 expect "{InvalidInput.not_finite(:second, 3)}" == "segment 3 of the second outline isn't finite"
