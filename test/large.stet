@@ -1,0 +1,119 @@
+// Checks large and awkward outlines whose answers are known, and prints how long each takes. An
+// argument sets the number of segments.
+import hausdorff { Point, Segment, polygon, polyline }
+import math { pi, tau }
+import random
+
+data Case {
+  name: Text,
+  first: List<Segment>,
+  second: List<Segment>,
+  tolerance: F64,
+  distance: F64,
+  stretches: Int,
+}
+
+data WrongAnswer { name: Text, bounds: hausdorff.Bounds, stretches: Int }
+
+fn circle(count: Size, radius: F64, phase: F64 = 0.0) -> List<Segment> {
+  polygon(List.filled_by(count, i => {
+    angle = tau * (F64(i) + phase) / F64(count)
+    Point { x: angle.cos(), y: angle.sin() } * radius
+  }))
+}
+
+// Each corner of one polygon is opposite the middle of an edge of the other, so they all tie.
+fn resampled_circle(count: Size) -> Case {
+  Case {
+    name: "resampled circle",
+    first: circle(count, 1e3),
+    second: circle(count, 1e3, phase: 0.5),
+    tolerance: 1.0,
+    distance: 1e3 * (1.0 - (pi / F64(count)).cos()),
+    stretches: 0,
+  }
+}
+
+// Every point has a great many edges that are almost its nearest.
+fn nested_circles(count: Size) -> Case {
+  Case {
+    name: "nested circles",
+    first: circle(count, 1.0),
+    second: circle(count, 100.0),
+    tolerance: 1.0,
+    distance: 99.0,
+    stretches: 2 * count,
+  }
+}
+
+// One long edge has to be cut at every hole.
+fn dashed_line(count: Size) -> Case {
+  step = Point { x: 3.0, y: 4.0 }
+  Case {
+    name: "dashed line",
+    first: [Segment { start: step * 0.0, end: step * F64(2 * count - 1) }],
+    second: List.filled_by(count, i => Segment {
+      start: step * F64(2 * i),
+      end: step * F64(2 * i + 1),
+    }),
+    tolerance: 1.0,
+    distance: 2.5,
+    stretches: count - 1,
+  }
+}
+
+// Long slanted strokes, whose upright bounding boxes would all overlap.
+fn hatching(count: Size) -> Case {
+  strokes = List.filled_by(count, i => {
+    start = Point { x: F64(i), y: 0.0 }
+    Segment { start, end: start + Point { x: 3.0, y: 4.0 } * F64(count) }
+  })
+
+  shift = Point { x: 0.25, y: 0.0 }
+  Case {
+    name: "hatching",
+    first: strokes.map(stroke => Segment { start: stroke.start + shift, end: stroke.end + shift }),
+    second: strokes,
+    tolerance: 0.1,
+    distance: 0.25,
+    stretches: 2 * count,
+  }
+}
+
+// A shaky line with one spike, against its simplification.
+fn shaky_line(count: Size) -> Case {
+  var rng = random.new(1)
+  var points = List.filled_by(count + 1, i => Point { x: F64(i), y: rng.float() - 0.5 })
+  points[count / 3].y = 7.0
+  Case {
+    name: "shaky line",
+    first: polyline(points),
+    second: [Segment { start: Point { x: 0.0, y: 0.0 }, end: Point { x: F64(count), y: 0.0 } }],
+    tolerance: 2.0,
+    distance: 7.0,
+    stretches: 2,
+  }
+}
+
+fn run(case: Case) {
+  start = Clock.monotonic()
+  report = hausdorff.check(case.first, case.second, case.tolerance)
+  Console.print("{case.name}: {(Clock.monotonic() - start).ms()} ms")
+
+  bounds = report.measurement.worst.bounds
+  if not (bounds.lower <= case.distance <= bounds.upper)
+      or report.stretches.size != case.stretches {
+    fail WrongAnswer { name: case.name, bounds, stretches: report.stretches.size }
+  }
+}
+
+data NotACount {}
+
+fn main() {
+  count = if Env.args() is [argument] { argument.to_int() else fail NotACount {} } else { 100_000 }
+  run(resampled_circle(count))
+  run(nested_circles(count))
+  run(dashed_line(count))
+  run(hatching(count))
+  run(shaky_line(count))
+}
