@@ -23,16 +23,17 @@ pub fn Segment.point_at(self, fraction: F64) -> Point {
 }
 
 // How far along the segment its nearest point to `point` is. That place is right to within 26u.
-pub fn nearest_fraction(segment: Segment, point: Point) -> F64 {
+pub inline fn nearest_fraction(segment: Segment, point: Point) -> F64 {
   direction = segment.end - segment.start
   part = (point - segment.start).dot(direction)
   whole = direction.length_squared()
   if part <= 0.0 { 0.0 } else if part >= whole { 1.0 } else { part / whole }
 }
 
-// The distance from a segment to a point. It's at most 12u too small, or 38u too large.
-pub fn distance(segment: Segment, point: Point) -> F64 {
-  (point - segment.point_at(nearest_fraction(segment, point))).length()
+// The distance from a segment to a point. It's at most 13u too small, or 39u too large.
+pub inline fn distance(segment: Segment, point: Point) -> F64 {
+  along = (segment.end - segment.start) * nearest_fraction(segment, point)
+  (point - segment.start - along).length()
 }
 
 // A fraction of the way along one segment, and the distance from there to another.

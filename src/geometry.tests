@@ -24,8 +24,8 @@ test "a distance is as accurate as its comment says" (seed: u32, layout: Layout)
   for segment in random_segments(edit rng, layout, 10) {
     point = random_point(edit rng, layout)
     part = Part { segment: dot(point.x, point.y) }
-    expect is_within(part, [segment], distance(segment, point) + 12.0 * unit)
-    expect is_beyond(part, [segment], distance(segment, point) - 38.0 * unit)
+    expect is_within(part, [segment], distance(segment, point) + 13.0 * unit)
+    expect is_beyond(part, [segment], distance(segment, point) - 39.0 * unit)
   }
 }
 

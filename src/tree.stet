@@ -8,6 +8,10 @@ import ./geometry { Point, Segment, closest_approach, distance }
 
 const leaf_size = 4
 
+// 4u. A node that could only be this much nearer is skipped. Otherwise rounding would have every
+// lookup visit all the copies of a repeated segment.
+const tie = 2.0 * F64.epsilon()
+
 // A segment, and its position in the list that the tree was built from.
 pub data Edge { segment: Segment, rank: Int }
 
@@ -41,6 +45,8 @@ fn add_node(edit nodes: List<Node>, edit edges: [Edge], offset: Int) -> Int {
     half = edges.size / 2
     axis = widest_axis(edges)
     sorted.select_nth(edit edges, half, (a, b) => a.middle().dot(axis) < b.middle().dot(axis))
+
+    // allow(may-not-terminate): each call has half of the edges.
     left = add_node(edit nodes, edit edges[..half], offset)
     right = add_node(edit nodes, edit edges[half..], offset + half)
     :fork(left, right)
@@ -100,8 +106,8 @@ pub fn Tree.segment(self, edge: Int) -> Segment { @edges[edge].segment }
 
 // The edge that's nearest to a point. The nearer that the edge `hint` is, the sooner it's found.
 //
-// A node's clearance can be 52u too large (38u for the spine, 12u for the radius and 2u to subtract
-// them), so the distance is within that of the true least one.
+// The distance is at most 60u more than the true least one: 39u for a spine, 13u for its radius,
+// 4u for a tie and 4u to add those up.
 pub fn Tree.nearest(self, point: Point, hint: Int) -> Neighbor {
   var nearest = Neighbor { edge: hint, distance: distance(@segment(hint), point) }
   @find_nearer(@nodes.size - 1, point, edit nearest)
@@ -117,17 +123,22 @@ fn Tree.find_nearer(self, node: Int, point: Point, edit nearest: Neighbor) {
       }
     }
     :fork(left, right) => {
-      var children = [(left, @clearance(left, point)), (right, @clearance(right, point))]
-      if children[1].1 < children[0].1 { children.swap(0, 1) }
-      for (child, clearance) in children {
-        if max(clearance, 0.0) < nearest.distance { @find_nearer(child, point, edit nearest) }
-      }
+      var near = (left, @clearance(left, point)), far = (right, @clearance(right, point))
+      if far.1 < near.1 { swap(edit near, edit far) }
+
+      // allow(may-not-terminate): each child has half of its parent's edges.
+      if could_beat(near.1, nearest) { @find_nearer(near.0, point, edit nearest) }
+      if could_beat(far.1, nearest) { @find_nearer(far.0, point, edit nearest) }
     }
   }
 }
 
+fn could_beat(clearance: F64, nearest: Neighbor) -> Bool {
+  clearance + tie < nearest.distance and tie < nearest.distance
+}
+
 // How far a point is outside a node's capsule. It's negative inside.
-fn Tree.clearance(self, node: Int, point: Point) -> F64 {
+inline fn Tree.clearance(self, node: Int, point: Point) -> F64 {
   distance(@nodes[node].spine, point) - @nodes[node].radius
 }
 
@@ -152,6 +163,7 @@ fn Tree.contact_in(self, node: Int, path: Segment, reach: F64) -> Contact? {
 
       none
     }
+    // allow(may-not-terminate): each child has half of its parent's edges.
     :fork(left, right) => @contact_in(left, path, reach) else @contact_in(right, path, reach)
   }
 }

@@ -95,6 +95,22 @@ fn shaky_line(count: Size) -> Case {
   }
 }
 
+// Every copy of a repeated segment ties for the nearest, give or take rounding.
+fn repeated_segment(count: Size) -> Case {
+  original = Segment { start: Point { x: 0.0, y: 4.0 }, end: Point { x: 3.0, y: 0.0 } }
+  aside = Point { x: 0.8, y: 0.6 }
+  parallel = Segment { start: original.start + aside, end: original.end + aside }
+  behind = List.filled_by(count, i => original.point_at(F64(i) / F64(count)) + aside * 2.0)
+  Case {
+    name: "repeated segment",
+    first: List.filled(count, original),
+    second: polyline(behind) + [parallel],
+    tolerance: 1.5,
+    distance: 2.0,
+    stretches: count - 1,
+  }
+}
+
 fn run(case: Case) {
   start = Clock.monotonic()
   report = hausdorff.check(case.first, case.second, case.tolerance)
@@ -116,4 +132,5 @@ fn main() {
   run(dashed_line(count))
   run(hatching(count))
   run(shaky_line(count))
+  run(repeated_segment(count))
 }
