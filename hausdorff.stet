@@ -84,6 +84,12 @@ pub fn polygon(points: [Point]) -> List<Segment> {
 
 // Measures the Hausdorff distance between two outlines.
 pub fn measure(first: [Segment], second: [Segment]) -> Measurement fails InvalidInput {
+  claim succeeds == (is_measurable(first) and is_measurable(second))
+  claim if succeeds {
+    result.worst.bounds.upper >= result.from_first.bounds.upper
+      and result.worst.bounds.upper >= result.from_second.bounds.upper
+  }
+
   comparison = Comparison(first, second)
   comparison.measurement()
 }
@@ -91,6 +97,17 @@ pub fn measure(first: [Segment], second: [Segment]) -> Measurement fails Invalid
 // Checks that no point of either outline is more than `tolerance` from the other, and if that
 // fails, lists the stretches that are.
 pub fn check(first: [Segment], second: [Segment], tolerance: F64) -> Report fails InvalidInput {
+  claim succeeds == (is_measurable(first) and is_measurable(second) and tolerance >= 0.0)
+  claim if succeeds {
+    (result.verdict is :passed) == (result.measurement.worst.bounds.upper <= tolerance)
+      and (result.verdict is :failed) == (result.measurement.worst.bounds.lower > tolerance)
+  }
+
+  claim if succeeds and result.verdict is not :failed { result.stretches.is_empty() }
+  claim if succeeds {
+    every stretch in result.stretches { names_one_segment(stretch, first.size, second.size) }
+  }
+
   if tolerance.is_nan() or tolerance < 0.0 { fail :bad_tolerance }
   comparison = Comparison(first, second)
   measurement = comparison.measurement()
@@ -161,4 +178,19 @@ fn Comparison.spot(self, side: Side, edge_index: Int, fraction: F64) -> Spot {
     fraction: if origin.is_reversed { 1.0 - fraction } else { fraction },
     point: @scene.scale.restore(edge.segment.point_at(fraction)),
   }
+}
+
+spec fn is_measurable(segments: [Segment]) -> Bool {
+  segments.size > 0 and every segment in segments {
+    segment.start.x.is_finite()
+      and segment.start.y.is_finite()
+      and segment.end.x.is_finite()
+      and segment.end.y.is_finite()
+  }
+}
+
+spec fn names_one_segment(stretch: Stretch, first_count: Int, second_count: Int) -> Bool {
+  Stretch { start, end, .. } = stretch
+  count = if start.side is :first { first_count } else { second_count }
+  start.side == end.side and start.segment == end.segment and 0 <= start.segment < count
 }

@@ -10,12 +10,35 @@ pub data Origin { index: Int, is_reversed: Bool }
 pub type Outline { pub readonly segments: List<Segment>, pub readonly origins: List<Origin> }
 
 pub fn Outline.new(segments: [Segment]) -> Outline {
-  keys = segments.map(key_of)
-  order = keys.sorted_indexes(comes_before)
+  claim every origin in result.origins { 0 <= origin.index < segments.size }
+
+  entries = sorted_entries(segments)
   Outline {
-    segments: order.map(index => segment_of(keys[index])),
-    origins: order.map(index => Origin { index, is_reversed: is_reversed(segments[index]) }),
+    segments: entries.map(entry => segment_of(entry.key)),
+    origins: entries.map(entry => entry.origin),
   }
+}
+
+data Entry { key: SegmentKey, origin: Origin }
+
+fn sorted_entries(segments: [Segment]) -> List<Entry> {
+  claim is_permutation(result.map(entry => entry.key), segments.map(key_of))
+  claim every i in 0..result.size {
+    every j in 0..i { not comes_before(result[i].key, result[j].key) }
+  }
+
+  claim every entry in result { 0 <= entry.origin.index < segments.size }
+
+  var entries = List.filled_by(segments.size, index => {
+    segment = segments[index]
+    Entry { key: key_of(segment), origin: Origin { index, is_reversed: is_reversed(segment) } }
+  })
+
+  spec unsorted = entries
+  prove identical(unsorted.map(entry => entry.key), segments.map(key_of))
+  entries.sort_with((a, b) => comes_before(a.key, b.key))
+  proof permutation_map(entries, unsorted, entry => entry.key)
+  entries
 }
 
 // Coordinates as whole numbers in the same order. As floats, 0 and -0 would tie and yet differ.
@@ -40,3 +63,25 @@ fn segment_of(key: SegmentKey) -> Segment {
 }
 
 fn comes_before(a: SegmentKey, b: SegmentKey) -> Bool { a < b }
+
+// Whether two lists have the same segments in the same order, with any of them reversed.
+pub spec fn differ_in_direction(a: [Segment], b: [Segment]) -> Bool {
+  a.size == b.size and every i in 0..a.size {
+    identical(a[i], b[i]) or (identical(a[i].start, b[i].end) and identical(a[i].end, b[i].start))
+  }
+}
+
+// Reversing some segments and then shuffling them leaves the standard form as it was.
+pub proof fn form_is_standard(original: [Segment], turned: [Segment], shuffled: [Segment]) {
+  require differ_in_direction(original, turned), is_permutation(turned, shuffled)
+
+  claim identical(Outline(original).segments, Outline(shuffled).segments)
+
+  a = sorted_entries(original).map(entry => entry.key)
+  b = sorted_entries(shuffled).map(entry => entry.key)
+  prove identical(original.map(key_of), turned.map(key_of))
+  permutation_map(turned, shuffled, key_of)
+  permutation_transitive(a, turned.map(key_of), shuffled.map(key_of))
+  permutation_transitive(a, shuffled.map(key_of), b)
+  permutation_sorted(a, b, comes_before)
+}
