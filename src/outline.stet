@@ -11,6 +11,10 @@ pub type Outline { pub readonly segments: List<Segment>, pub readonly origins: L
 
 pub fn Outline.new(segments: [Segment]) -> Outline {
   claim every origin in result.origins { 0 <= origin.index < segments.size }
+  claim result.segments.size == segments.size and result.origins.size == segments.size
+  claim every i, origin in result.origins {
+    identical(result.segments[i], segment_of(key_of(segments[origin.index])))
+  }
 
   entries = sorted_entries(segments)
   Outline {
@@ -27,7 +31,9 @@ fn sorted_entries(segments: [Segment]) -> List<Entry> {
     every j in 0..i { not comes_before(result[i].key, result[j].key) }
   }
 
-  claim every entry in result { 0 <= entry.origin.index < segments.size }
+  claim every entry in result {
+    0 <= entry.origin.index < segments.size and entry.key == key_of(segments[entry.origin.index])
+  }
 
   var entries = List.filled_by(segments.size, index => {
     segment = segments[index]
