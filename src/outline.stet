@@ -43,7 +43,6 @@ fn sorted_entries(segments: [Segment]) -> List<Entry> {
   spec unsorted = entries
   prove identical(unsorted.map(entry => entry.key), segments.map(key_of))
   entries.sort_with((a, b) => comes_before(a.key, b.key))
-  proof permutation_map(entries, unsorted, entry => entry.key)
   entries
 }
 
@@ -87,7 +86,5 @@ pub proof fn form_is_standard(original: [Segment], turned: [Segment], shuffled: 
   b = sorted_entries(shuffled).map(entry => entry.key)
   prove identical(original.map(key_of), turned.map(key_of))
   permutation_map(turned, shuffled, key_of)
-  permutation_transitive(a, turned.map(key_of), shuffled.map(key_of))
-  permutation_transitive(a, shuffled.map(key_of), b)
   permutation_sorted(a, b, comes_before)
 }
