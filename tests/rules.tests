@@ -159,6 +159,13 @@ test "the stretches are what strays" (
   expect_right_stretches(outlines, tolerance_for(edit rng, kind, found, magnitude))
 }
 
+test "the stretches are right in outlines with deeper trees" {
+  var rng = random.new(each(0..3))
+  outlines = random_outlines(edit rng, each(Layout.all), :ordinary, 50)
+  lower = measure(outlines.first, outlines.second).worst.bounds.lower
+  expect_right_stretches(outlines, lower / 2.0)
+}
+
 type FewSegments = List<Segment> where it.size <= 3
 
 test "any floats at all are checked rightly or refused" (
