@@ -40,7 +40,7 @@ pub data Measurement {
   from_first: Gap,
   from_second: Gap,
   // The allowance for rounding, which each bound already includes. It's at most 1.2e-13 of the
-  // largest coordinate.
+  // largest coordinate's size, unless that's subnormal.
   rounding: F64,
 }
 

@@ -33,6 +33,11 @@ test "an outline is exactly 0 from itself" {
   expect measure(outline, backward).worst.bounds == Bounds { lower: 0.0, upper: 0.0 }
 }
 
+test "the sign of a zero doesn't spoil an exact match" {
+  found = measure([line(0.0, 1.0, 0.0, 2.0)], [line(0.0, 1.0, -0.0, 2.0)])
+  expect found.worst.bounds.upper == 0.0
+}
+
 test "an outline that's empty or isn't finite is refused" {
   bad = each(F64.nan(), F64.infinity(), -F64.infinity())
   expect measure([], road) fails :empty(:first)

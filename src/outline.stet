@@ -46,11 +46,14 @@ fn sorted_entries(segments: [Segment]) -> List<Entry> {
   entries
 }
 
-// Coordinates as whole numbers in the same order. As floats, 0 and -0 would tie and yet differ.
+// Coordinates as whole numbers in the same order, so that keys only tie if they're the same.
 type PointKey = (u64, u64)
 type SegmentKey = (PointKey, PointKey)
 
-fn point_key(point: Point) -> PointKey { (point.x.ordered_bits(), point.y.ordered_bits()) }
+// Adding 0 turns -0 into 0, which is the same place.
+fn point_key(point: Point) -> PointKey {
+  ((point.x + 0.0).ordered_bits(), (point.y + 0.0).ordered_bits())
+}
 
 fn point_of(key: PointKey) -> Point {
   Point { x: F64.from_ordered_bits(key.0), y: F64.from_ordered_bits(key.1) }

@@ -9,5 +9,5 @@ test "segments are turned and sorted, and remember where they came from" {
 
 test "the sign of a zero doesn't let the caller's order through" {
   (plus, minus) = (line(0.0, 1.0, 2.0, 3.0), line(-0.0, 1.0, 2.0, 3.0))
-  expect Outline(each([plus, minus], [minus, plus])).segments[0].start.x.bits() == 1 << 63
+  expect Outline(each([plus, minus], [minus, plus])).segments[0].start.x.bits() == 0
 }
