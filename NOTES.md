@@ -17,3 +17,14 @@
 5. Every stretch is part of the segment that it names, and all of it is beyond the tolerance.
 6. Nothing that strays by more than rounding is left out of the stretches.
 7. Input that can't be measured is refused, and nothing else is.
+
+## Other rules
+- If several points tie for the farthest, any one is the witness. It's the same point however the
+  segments are listed. If the two directions have the same bounds, `worst` is `from_first`.
+- Each copy of a repeated segment has its own stretches.
+- A stretch that's only just beyond the tolerance may have a lower bound just under it.
+- An infinite tolerance is accepted, and always passes.
+- An upper bound that's too large for a float is infinity, and such a lower bound is the largest
+  float. Those bounds are true, but not tight.
+- If every coordinate is under about 2e-308, `rounding` stays at about 2.5e-321.
+- Of several faults in the input, the tolerance's is reported first, and then the first outline's.
