@@ -19,6 +19,22 @@ fn Outlines.on(self, side: Side) -> [Segment] {
   if side is :first { @first } else { @second }
 }
 
+// The other checks allow for the rounding that the package reports, so it's first held to the limit
+// in README.md, which is worked out here from the input alone.
+fn checked_rounding(outlines: Outlines, found: Measurement) -> F64 {
+  var largest = F64.smallest_normal()
+  for segment in outlines.first + outlines.second {
+    for number in coordinates(segment) { largest = max(largest, number.abs()) }
+  }
+
+  expect 0.0 < found.rounding <= 1.2e-13 * largest
+  found.rounding
+}
+
+fn coordinates(segment: Segment) -> [F64; 4] {
+  [segment.start.x, segment.start.y, segment.end.x, segment.end.y]
+}
+
 fn random_outlines(edit rng: Rng, layout: Layout, magnitude: Magnitude, most: Int) -> Outlines {
   Outlines {
     first: random_outline(edit rng, layout, magnitude.factor, most),
@@ -69,7 +85,7 @@ test "the true distance is between the bounds" (seed: u32, layout: Layout, magni
   outlines = random_outlines(edit rng, layout, magnitude, 6)
   found = measure(outlines.first, outlines.second)
   for (side, gap) in [(Side.first, found.from_first), (Side.second, found.from_second)] {
-    expect_witnessed(outlines, side, gap, found.rounding)
+    expect_witnessed(outlines, side, gap, checked_rounding(outlines, found))
     others = outlines.on(side.other())
     expect outlines.on(side).all(segment => is_within(Part { segment }, others, gap.bounds.upper))
     expect gap.bounds.upper <= found.worst.bounds.upper
@@ -79,7 +95,7 @@ test "the true distance is between the bounds" (seed: u32, layout: Layout, magni
 }
 
 fn expect_stretches_stray(outlines: Outlines, report: Report, tolerance: F64) {
-  rounding = report.measurement.rounding
+  rounding = checked_rounding(outlines, report.measurement)
   for stretch in report.stretches {
     Stretch { start, end, gap } = stretch
     expect [end, gap.farthest].all(
@@ -121,7 +137,7 @@ fn expect_right_stretches(outlines: Outlines, tolerance: F64) {
   expect report.stretches.is_empty() == (report.verdict is not :failed)
   expect_stretches_stray(outlines, report, tolerance)
 
-  allowance = report.measurement.rounding * match report.verdict {
+  allowance = checked_rounding(outlines, report.measurement) * match report.verdict {
     :passed => 0.0
     :failed => 1.0
     :undecided => 2.0
@@ -173,10 +189,7 @@ test "any floats at all are checked rightly or refused" (
   second: FewSegments,
   tolerance: F64,
 ) {
-  is_finite = (first + second).all(segment => {
-    [segment.start.x, segment.start.y, segment.end.x, segment.end.y].all(x => x.is_finite())
-  })
-
+  is_finite = (first + second).all(segment => coordinates(segment).all(x => x.is_finite()))
   if is_finite and first.size > 0 and second.size > 0 and tolerance >= 0.0 {
     expect_right_stretches(Outlines { first, second }, tolerance)
   } else {
