@@ -85,10 +85,8 @@ pub fn polygon(points: [Point]) -> List<Segment> {
 // Measures the Hausdorff distance between two outlines.
 pub fn measure(first: [Segment], second: [Segment]) -> Measurement fails InvalidInput {
   claim succeeds == (is_measurable(first) and is_measurable(second))
-  claim if succeeds {
-    result.worst.bounds.upper >= result.from_first.bounds.upper
-      and result.worst.bounds.upper >= result.from_second.bounds.upper
-  }
+  claim if fails problem { is_first_fault(problem, first, second) }
+  claim if succeeds { has_the_worst(result) }
 
   comparison = Comparison(first, second)
   comparison.measurement()
@@ -98,6 +96,15 @@ pub fn measure(first: [Segment], second: [Segment]) -> Measurement fails Invalid
 // fails, lists the stretches that are.
 pub fn check(first: [Segment], second: [Segment], tolerance: F64) -> Report fails InvalidInput {
   claim succeeds == (is_measurable(first) and is_measurable(second) and tolerance >= 0.0)
+  claim if fails problem {
+    if tolerance >= 0.0 {
+      is_first_fault(problem, first, second)
+    } else {
+      problem is :bad_tolerance
+    }
+  }
+
+  claim if succeeds { identical(result.measurement, measure(first, second)) }
   claim if succeeds {
     (result.verdict is :passed) == (result.measurement.worst.bounds.upper <= tolerance)
       and (result.verdict is :failed) == (result.measurement.worst.bounds.lower > tolerance)
@@ -181,12 +188,41 @@ fn Comparison.spot(self, side: Side, edge_index: Int, fraction: F64) -> Spot {
 }
 
 spec fn is_measurable(segments: [Segment]) -> Bool {
-  segments.size > 0 and every segment in segments {
-    segment.start.x.is_finite()
-      and segment.start.y.is_finite()
-      and segment.end.x.is_finite()
-      and segment.end.y.is_finite()
+  segments.size > 0 and every segment in segments { has_finite_ends(segment) }
+}
+
+spec fn has_finite_ends(segment: Segment) -> Bool {
+  Segment { start, end } = segment
+  start.x.is_finite() and start.y.is_finite() and end.x.is_finite() and end.y.is_finite()
+}
+
+// The fault is the earliest one in the first outline, or if that has none, in the second.
+spec fn is_first_fault(problem: InvalidInput, first: [Segment], second: [Segment]) -> Bool {
+  if is_measurable(first) {
+    is_earliest_fault(problem, :second, second)
+  } else {
+    is_earliest_fault(problem, :first, first)
   }
+}
+
+spec fn is_earliest_fault(problem: InvalidInput, side: Side, segments: [Segment]) -> Bool {
+  match problem {
+    :empty(named) => named == side and segments.size == 0
+    :not_finite(named, index) => named == side
+      and 0 <= index < segments.size
+      and not has_finite_ends(segments[index])
+      and every i in 0..index { has_finite_ends(segments[i]) }
+    :bad_tolerance => false
+  }
+}
+
+// `worst` is the higher of the two one-way gaps, and is the first outline's if they tie.
+spec fn has_the_worst(measurement: Measurement) -> Bool {
+  Measurement { worst, from_first, from_second, .. } = measurement
+  (identical(worst, from_first) or identical(worst, from_second))
+    and worst.bounds.upper >= from_first.bounds.upper
+    and worst.bounds.upper >= from_second.bounds.upper
+    and (from_first.bounds != from_second.bounds or identical(worst, from_first))
 }
 
 spec fn names_one_segment(stretch: Stretch, first_count: Int, second_count: Int) -> Bool {

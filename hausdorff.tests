@@ -23,6 +23,12 @@ test "witnesses are given by the caller's indexes and directions" {
     == Spot { side: :first, segment: 0, fraction: 0.25, point: Point { x: 2.5, y: 0.0 } }
 }
 
+test "the worst gap is from the first outline when the two directions tie" {
+  found = measure([dot(1.0, 1.0)], each([dot(4.0, 5.0)], [dot(1.0, 1.0)]))
+  expect found.from_first.bounds == found.from_second.bounds
+  expect found.worst == found.from_first and found.worst.farthest.side == :first
+}
+
 test "single points are outlines too" {
   expect holds(measure([dot(1.0, 1.0)], [dot(4.0, 5.0)]).worst, 5.0)
 }
@@ -44,6 +50,16 @@ test "an outline that's empty or isn't finite is refused" {
   expect measure(road, []) fails :empty(:second)
   expect measure([line(bad, 0.0, 0.0, 0.0)], road) fails :not_finite(:first, 0)
   expect measure(road, [road[0], line(0.0, 0.0, 0.0, bad)]) fails :not_finite(:second, 1)
+}
+
+test "of several faults, the tolerance's is reported first, and then the first outline's" {
+  spoiled = [road[0], dot(F64.nan(), 0.0), dot(0.0, F64.infinity())]
+  second = if each(true, false) { spoiled[1..] } else { spoiled[..0] }
+  expect measure([], second) fails :empty(:first)
+  expect measure(spoiled, second) fails :not_finite(:first, 1)
+  expect check([], second, 1.0) fails :empty(:first)
+  expect check(spoiled, second, 1.0) fails :not_finite(:first, 1)
+  expect check(spoiled, second, -1.0) fails :bad_tolerance
 }
 
 test "a check passes or fails unless the tolerance is within rounding of the distance" {
