@@ -21,6 +21,8 @@
 ## Other rules
 - If several points tie for the farthest, any one is the witness. It's the same point however the
   segments are listed. If the two directions have the same bounds, `worst` is `from_first`.
+- Outlines that cover the same points with different segments, as when one has an edge cut in two,
+  aren't an exact match. They're within rounding of 0, so a tolerance of 0 is undecided.
 - Each copy of a repeated segment has its own stretches.
 - A stretch that's only just beyond the tolerance may have a lower bound just under it.
 - An infinite tolerance is accepted, and always passes.

@@ -58,7 +58,7 @@ or a tolerance that's negative or a NaN.
 
 The bounds already allow for rounding, so the true distance is between them. Each is within
 `rounding` of the distance that was found, and that's at most 1.2e-13 of the largest coordinate's
-size. Two lists of the same segments are exactly 0 apart.
+size. Two lists of the same segments are exactly 0 apart, however often either repeats one.
 
 | Verdict | When | Stretches |
 |-|-|-|

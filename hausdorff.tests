@@ -39,6 +39,24 @@ test "an outline is exactly 0 from itself" {
   expect measure(outline, backward).worst.bounds == Bounds { lower: 0.0, upper: 0.0 }
 }
 
+test "a segment that's listed twice doesn't spoil an exact match" {
+  rectangle =
+    polygon([(0.0, 0.0), (4.0, 0.0), (4.0, 3.0), (0.0, 3.0)].map(((x, y)) => Point { x, y }))
+  side = rectangle[each(0..4)]
+  doubled = rectangle + [each(side, Segment { start: side.end, end: side.start })]
+  for report in [check(rectangle, doubled, 0.0), check(doubled, rectangle, 0.0)] {
+    expect report.verdict == :passed
+    expect report.measurement.worst.bounds == Bounds { lower: 0.0, upper: 0.0 }
+  }
+}
+
+test "outlines only match exactly if each has all of the other's segments" {
+  posts = [0.0, 1.0, 2.0].map(x => line(x, 0.0, x, 1.0))
+  missing = each(0..3)
+  fewer = [posts[(missing + 1) % 3], posts[(missing + 2) % 3], posts[(missing + 1) % 3]]
+  expect holds(measure(posts, fewer).worst, 1.0) and holds(measure(fewer, posts).worst, 1.0)
+}
+
 test "the sign of a zero doesn't spoil an exact match" {
   found = measure([line(0.0, 1.0, 0.0, 2.0)], [line(0.0, 1.0, -0.0, 2.0)])
   expect found.worst.bounds.upper == 0.0

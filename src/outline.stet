@@ -23,6 +23,18 @@ pub fn Outline.new(segments: [Segment]) -> Outline {
   }
 }
 
+// Whether every one of `wanted` is in `segments`, however often either repeats it. Both lists are
+// in the standard form, so one pass finds them all.
+pub fn has_all(segments: [Segment], wanted: [Segment]) -> Bool {
+  var at: Size = 0
+  for segment in wanted {
+    while at < segments.size and segments[at] != segment { at += 1 }
+    if at == segments.size { return false }
+  }
+
+  true
+}
+
 data Entry { key: SegmentKey, origin: Origin }
 
 fn sorted_entries(segments: [Segment]) -> List<Entry> {

@@ -3,6 +3,7 @@
 import ./bounds { Bounds }
 import ./farthest { farthest_point }
 import ./geometry { Segment }
+import ./outline { has_all }
 import ./probe { Probe, Sample, Span }
 import ./scale { Scale }
 import ./strays { stray_spans }
@@ -17,13 +18,14 @@ pub fn Side.other(self) -> Side {
 
 pub data Scene { scale: Scale, first: Tree, second: Tree, is_exact_match: Bool }
 
+// Both lists are in the standard form.
 pub fn Scene.new(first: [Segment], second: [Segment]) -> Scene {
   scale = Scale(first, second)
   Scene {
     scale,
     first: Tree(first.map(segment => scale.apply(segment))),
     second: Tree(second.map(segment => scale.apply(segment))),
-    is_exact_match: first == second,
+    is_exact_match: has_all(first, second) and has_all(second, first),
   }
 }
 
