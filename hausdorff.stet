@@ -5,7 +5,7 @@
 pub module
 
 import ./src/bounds { is_above }
-import ./src/geometry { nearest_fraction }
+import ./src/geometry { all_fit, nearest_fraction }
 import ./src/outline { Outline }
 import ./src/probe { Sample, Span, fraction_of }
 import ./src/scene { Scene }
@@ -87,6 +87,7 @@ pub fn measure(first: [Segment], second: [Segment]) -> Measurement fails Invalid
   claim succeeds == (is_measurable(first) and is_measurable(second))
   claim if fails problem { is_first_fault(problem, first, second) }
   claim if succeeds { has_the_worst(result) }
+  claim if succeeds { is_rounding_small(result.rounding, first, second) }
 
   comparison = Comparison(first, second)
   comparison.measurement()
@@ -223,6 +224,17 @@ spec fn has_the_worst(measurement: Measurement) -> Bool {
     and worst.bounds.upper >= from_first.bounds.upper
     and worst.bounds.upper >= from_second.bounds.upper
     and (from_first.bounds != from_second.bounds or identical(worst, from_first))
+}
+
+// It's at most 1.2e-13 of any normal float that no coordinate is larger than.
+spec fn is_rounding_small(rounding: F64, first: [Segment], second: [Segment]) -> Bool {
+  every size: F64 {
+    if F64.smallest_normal() <= size <= F64.max_value()
+        and all_fit(first, size)
+        and all_fit(second, size) {
+      rounding <= 1.2e-13 * size
+    }
+  }
 }
 
 spec fn names_one_segment(stretch: Stretch, first_count: Int, second_count: Int) -> Bool {

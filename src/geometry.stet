@@ -15,6 +15,19 @@ pub type Point = Vec2<F64>
 // A straight piece of an outline. If its ends are the same, it's a single point.
 pub data Segment { start: Point, end: Point }
 
+// No coordinate is a NaN, or is larger than `size` either way.
+pub spec fn fits(point: Point, size: F64) -> Bool {
+  point.x.abs() <= size and point.y.abs() <= size
+}
+
+pub spec fn ends_fit(segment: Segment, size: F64) -> Bool {
+  fits(segment.start, size) and fits(segment.end, size)
+}
+
+pub spec fn all_fit(segments: [Segment], size: F64) -> Bool {
+  every segment in segments { ends_fit(segment, size) }
+}
+
 // The point that's a fraction of the way along, to within 3u. Starting from the nearer end makes
 // both ends exact.
 pub fn Segment.point_at(self, fraction: F64) -> Point {

@@ -1,7 +1,7 @@
 // Puts a caller's segments in a standard order and direction. Everything is measured on that form,
 // so how they were listed can't change even the last bit of a result.
 
-import ./geometry { Point, Segment }
+import ./geometry { Point, Segment, all_fit, ends_fit, fits }
 
 // Where a segment is in the caller's list, and whether it runs the other way there.
 pub data Origin { index: Int, is_reversed: Bool }
@@ -14,6 +14,16 @@ pub fn Outline.new(segments: [Segment]) -> Outline {
   claim result.segments.size == segments.size and result.origins.size == segments.size
   claim every i, origin in result.origins {
     identical(result.segments[i], segment_of(key_of(segments[origin.index])))
+  }
+
+  claim every i, origin in result.origins {
+    if ends_fit(segments[origin.index], F64.max_value()) {
+      is_copy(result.segments[i], segments[origin.index], origin.is_reversed)
+    }
+  }
+
+  claim every size: F64 {
+    if size.is_finite() and all_fit(segments, size) { all_fit(result.segments, size) }
   }
 
   entries = sorted_entries(segments)
@@ -44,7 +54,9 @@ fn sorted_entries(segments: [Segment]) -> List<Entry> {
   }
 
   claim every entry in result {
-    0 <= entry.origin.index < segments.size and entry.key == key_of(segments[entry.origin.index])
+    0 <= entry.origin.index < segments.size
+      and entry.key == key_of(segments[entry.origin.index])
+      and entry.origin.is_reversed == is_reversed(segments[entry.origin.index])
   }
 
   var entries = List.filled_by(segments.size, index => {
@@ -64,6 +76,8 @@ type SegmentKey = (PointKey, PointKey)
 
 // Adding 0 turns -0 into 0, which is the same place.
 fn point_key(point: Point) -> PointKey {
+  claim if fits(point, F64.max_value()) { point_of(result) == point }
+
   ((point.x + 0.0).ordered_bits(), (point.y + 0.0).ordered_bits())
 }
 
@@ -83,6 +97,14 @@ fn segment_of(key: SegmentKey) -> Segment {
 }
 
 fn comes_before(a: SegmentKey, b: SegmentKey) -> Bool { a < b }
+
+pub spec fn is_copy(segment: Segment, original: Segment, is_turned: Bool) -> Bool {
+  if is_turned {
+    segment.start == original.end and segment.end == original.start
+  } else {
+    segment.start == original.start and segment.end == original.end
+  }
+}
 
 // Whether two lists have the same segments in the same order, with any of them reversed.
 pub spec fn differ_in_direction(a: [Segment], b: [Segment]) -> Bool {

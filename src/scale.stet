@@ -2,24 +2,98 @@
 // errors have a known size. The factor is a power of two, so scaling is exact short of underflow.
 
 import ./bounds { Bounds }
-import ./geometry { Point, Segment, noise }
+import ./geometry { Point, Segment, all_fit, ends_fit, noise }
 
 // How far each bound is from the distance that was found. The search needs 3 * noise of it. The
 // rest leaves room to find a stretch that's surely beyond any tolerance under the lower bound.
 const margin = 8.0 * noise
 
-// Every coordinate is smaller than 2^exponent.
-pub type Scale { exponent: Int }
+// The exponents of normal floats.
+type Exponent = Int where -1022 <= it <= 1023
+
+// Every coordinate is smaller than twice 2^exponent.
+pub type Scale { exponent: Exponent }
 
 pub fn Scale.new(first: [Segment], second: [Segment]) -> Scale {
+  proved require all_fit(first, F64.max_value()), all_fit(second, F64.max_value())
+  claim every segment in first { ends_fit(result.apply(segment), 1.0) }
+  claim every segment in second { ends_fit(result.apply(segment), 1.0) }
+  claim every size: F64 {
+    if size >= F64.smallest_normal() and all_fit(first, size) and all_fit(second, size) {
+      result.rounding() <= 1.2e-13 * size
+    }
+  }
+
   // Below the smallest normal number floats get no finer, so the margin mustn't either.
   largest = max(max(largest_coordinate(first), largest_coordinate(second)), F64.smallest_normal())
-  Scale { exponent: largest.frexp().1 }
+  prove every size: F64 {
+    if largest <= size { 1.2e-13 * largest <= 1.2e-13 * size }
+  } by {
+    product_keeps_order(largest, size)
+  }
+
+  Scale.for_size(largest)
+}
+
+fn Scale.for_size(largest: F64) -> Scale {
+  proved require F64.smallest_normal() <= largest <= F64.max_value()
+  claim every number: F64 {
+    if number.abs() <= largest { result.apply_to_length(number).abs() <= 1.0 }
+  }
+
+  claim result.rounding() <= 1.2e-13 * largest
+
+  exponent: Exponent = Int(largest.bits() >> 52) - 1023
+  prove power_of_two(exponent) <= largest <= largest_float_with(exponent)
+  proof limits_hold(exponent)
+  prove every number: F64 {
+    if number.abs() <= largest { (number / power_of_two(exponent) * 0.5).abs() <= 1.0 }
+  } by {
+    division_keeps_order(number, largest_float_with(exponent), power_of_two(exponent))
+  }
+
+  proof product_keeps_order(power_of_two(exponent), largest)
+  Scale { exponent }
+}
+
+fn power_of_two(exponent: Exponent) -> F64 { F64.from_bits(u64(exponent + 1023) << 52) }
+
+spec fn largest_float_with(exponent: Exponent) -> F64 {
+  F64.from_bits((u64(exponent + 1024) << 52) - 1)
+}
+
+// The worst cases among the sizes that share an exponent.
+proof fn limits_hold(exponent: Exponent) {
+  claim largest_float_with(exponent) / power_of_two(exponent) <= 2.0
+  claim margin * 2.0 * power_of_two(exponent) <= 1.2e-13 * power_of_two(exponent)
+}
+
+proof fn division_keeps_order(number: F64, top: F64, unit: F64) {
+  require number.abs() <= top, 0.0 < unit, unit.is_finite(), top / unit <= 2.0
+  claim (number / unit * 0.5).abs() <= 1.0
+
+  prove (number / unit).abs() <= top / unit
+  prove (number / unit).abs() <= 2.0
+}
+
+proof fn product_keeps_order(a: F64, b: F64) {
+  claim if a <= b { 1.2e-13 * a <= 1.2e-13 * b }
 }
 
 fn largest_coordinate(segments: [Segment]) -> F64 {
+  proved require all_fit(segments, F64.max_value())
+  claim result >= 0.0 and all_fit(segments, result)
+  claim every size: F64 {
+    if size >= 0.0 and all_fit(segments, size) { result <= size }
+  }
+
   var largest = 0.0
-  for segment in segments {
+  for at, segment in segments {
+    invariant largest >= 0.0 and all_fit(segments[..at], largest)
+    invariant every size: F64 {
+      if size >= 0.0 and all_fit(segments, size) { largest <= size }
+    }
+
     corner = segment.start.abs().max(segment.end.abs())
     largest = max(largest, max(corner.x, corner.y))
   }
@@ -27,24 +101,37 @@ fn largest_coordinate(segments: [Segment]) -> F64 {
   largest
 }
 
-pub fn Scale.apply(self, segment: Segment) -> Segment {
-  Segment { start: shifted(segment.start, -@exponent), end: shifted(segment.end, -@exponent) }
+// 2^exponent. The whole factor is twice this, which may be too large for a float.
+fn Scale.unit(self) -> F64 {
+  claim F64.smallest_normal() <= result <= F64.max_value()
+
+  power_of_two(@exponent)
 }
 
-pub fn Scale.apply_to_length(self, length: F64) -> F64 { length.ldexp(-@exponent) }
+pub fn Scale.apply(self, segment: Segment) -> Segment {
+  Segment { start: @apply_to_point(segment.start), end: @apply_to_point(segment.end) }
+}
 
-pub fn Scale.restore(self, point: Point) -> Point { shifted(point, @exponent) }
+fn Scale.apply_to_point(self, point: Point) -> Point {
+  Point { x: @apply_to_length(point.x), y: @apply_to_length(point.y) }
+}
 
-fn shifted(point: Point, exponent: Int) -> Point { point.map(number => number.ldexp(exponent)) }
+pub fn Scale.apply_to_length(self, length: F64) -> F64 { length / @unit() * 0.5 }
+
+pub fn Scale.restore(self, point: Point) -> Point {
+  Point { x: @restore_length(point.x), y: @restore_length(point.y) }
+}
+
+fn Scale.restore_length(self, length: F64) -> F64 { length * 2.0 * @unit() }
 
 // The margin, in the caller's units.
-pub fn Scale.rounding(self) -> F64 { margin.ldexp(@exponent) }
+pub fn Scale.rounding(self) -> F64 { @restore_length(margin) }
 
 // The bounds, in the caller's units, around a scaled distance that the search found. One that's too
 // large for a float is between the largest float and infinity.
 pub fn Scale.bounds_around(self, distance: F64) -> Bounds {
   Bounds {
-    lower: (distance - margin).ldexp(@exponent).clamp(0.0, F64.max_value()),
-    upper: (distance + margin).ldexp(@exponent),
+    lower: @restore_length(distance - margin).clamp(0.0, F64.max_value()),
+    upper: @restore_length(distance + margin),
   }
 }

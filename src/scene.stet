@@ -2,7 +2,7 @@
 
 import ./bounds { Bounds }
 import ./farthest { farthest_point }
-import ./geometry { Segment }
+import ./geometry { Segment, all_fit }
 import ./outline { has_all }
 import ./probe { Probe, Sample, Span }
 import ./scale { Scale }
@@ -20,6 +20,8 @@ pub data Scene { scale: Scale, first: Tree, second: Tree, is_exact_match: Bool }
 
 // Both lists are in the standard form.
 pub fn Scene.new(first: [Segment], second: [Segment]) -> Scene {
+  proved require all_fit(first, F64.max_value()), all_fit(second, F64.max_value())
+
   scale = Scale(first, second)
   Scene {
     scale,
