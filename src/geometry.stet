@@ -31,20 +31,31 @@ pub spec fn all_fit(segments: [Segment], size: F64) -> Bool {
 // The point that's a fraction of the way along, to within 3u. Starting from the nearer end makes
 // both ends exact.
 pub fn Segment.point_at(self, fraction: F64) -> Point {
+  claim if ends_fit(self, 1.0) and 0.0 <= fraction <= 1.0 { fits(result, 4.0) }
+
   direction = @end - @start
   if fraction <= 0.5 { @start + direction * fraction } else { @end - direction * (1.0 - fraction) }
 }
 
 // How far along the segment its nearest point to `point` is. That place is right to within 26u.
 pub inline fn nearest_fraction(segment: Segment, point: Point) -> F64 {
+  claim if ends_fit(segment, 4.0) and fits(point, 4.0) { 0.0 <= result <= 1.0 }
+
   direction = segment.end - segment.start
   part = (point - segment.start).dot(direction)
   whole = direction.length_squared()
+  prove if ends_fit(segment, 4.0) and fits(point, 4.0) {
+    part.abs() <= 200.0 and 0.0 <= whole <= 200.0
+  }
+
   if part <= 0.0 { 0.0 } else if part >= whole { 1.0 } else { part / whole }
 }
 
 // The distance from a segment to a point. It's at most 13u too small, or 39u too large.
 pub inline fn distance(segment: Segment, point: Point) -> F64 {
+  // It isn't a NaN, which would slip through every comparison.
+  claim if ends_fit(segment, 4.0) and fits(point, 4.0) { result >= 0.0 }
+
   along = (segment.end - segment.start) * nearest_fraction(segment, point)
   (point - segment.start - along).length()
 }

@@ -4,7 +4,7 @@
 // hugs a slanted or gently curved outline, where an upright box would be mostly empty.
 
 import sorted
-import ./geometry { Point, Segment, closest_approach, distance }
+import ./geometry { Point, Segment, all_fit, closest_approach, distance, ends_fit, fits }
 
 const leaf_size = 4
 
@@ -17,8 +17,17 @@ pub data Edge { segment: Segment, rank: Int }
 
 // Edges that are close in the plane tend to be close in `edges`. The root is the last node.
 pub type Tree { pub readonly edges: List<Edge>, nodes: List<Node> }
+  claim @edges.size > 0 and @nodes.size > 0
+  claim every edge in @edges { ends_fit(edge.segment, 1.0) and 0 <= edge.rank < @edges.size }
+  claim @nodes[@nodes.size - 1].from == 0 and @nodes[@nodes.size - 1].to == @edges.size
+  claim every node in 0..@nodes.size {
+    is_linked(@nodes, node) and encloses(@nodes[node], @edges, 0)
+  }
 
-data Node { spine: Segment, radius: F64, contents: Contents }
+// `from` and `to` are the range of the edges that are under it.
+data Node { capsule: Capsule, contents: Contents, from: ProofOnly<Int>, to: ProofOnly<Int> }
+
+data Capsule { spine: Segment, radius: F64 }
 
 // A range of the tree's edges, or two of its nodes.
 type Contents = leaf(Int, Int) | fork(Int, Int)
@@ -28,6 +37,12 @@ pub data Neighbor { edge: Int, distance: F64 }
 
 pub fn Tree.new(segments: [Segment]) -> Tree {
   require not segments.is_empty()
+  proved require all_fit(segments, 1.0)
+  claim result.edges.size == segments.size
+  claim every edge in result.edges { identical(edge.segment, segments[edge.rank]) }
+  claim every rank in 0..segments.size {
+    any edge in result.edges { edge.rank == rank }
+  }
 
   var edges = List.filled_by(segments.size, rank => Edge { segment: segments[rank], rank })
   var nodes = List<Node>()
@@ -37,23 +52,86 @@ pub fn Tree.new(segments: [Segment]) -> Tree {
 
 // Adds a node for the edges that start at `offset` in the tree's list, and returns its index.
 fn add_node(edit nodes: List<Node>, edit edges: [Edge], offset: Int) -> Int {
+  proved require edges.size > 0, are_scaled(edges)
+  claim is_permutation(edges, old edges)
+  claim old nodes.size <= result and result == nodes.size - 1
+  claim every node in 0..old nodes.size { identical(nodes[node], (old nodes)[node]) }
+  claim nodes[result].from == offset and nodes[result].to == offset + edges.size
+  claim every node in old nodes.size..nodes.size { is_linked(nodes, node) }
+  claim every node in old nodes.size..nodes.size { encloses(nodes[node], edges, offset) }
+
   spine = spine_of(edges)
-  radius = radius_around(spine, edges)
   contents: Contents = if edges.size <= leaf_size {
     :leaf(offset, offset + edges.size)
   } else {
     half = edges.size / 2
-    axis = widest_axis(edges)
-    sorted.select_nth(edit edges, half, (a, b) => a.middle().dot(axis) < b.middle().dot(axis))
+    divide_at_median(edit edges, widest_axis(edges))
+    spec selected = edges
+    proof permutation_has_same_items(selected, old edges)
+    prove are_scaled(selected)
 
     // allow(may-not-terminate): each call has half of the edges.
     left = add_node(edit nodes, edit edges[..half], offset)
+    spec left_edges = edges[..half]
+    spec left_nodes = nodes
+    prove identical(edges[half..], selected[half..])
     right = add_node(edit nodes, edit edges[half..], offset + half)
+    prove identical(edges[..half], left_edges)
+    proof halves_are_permuted(edges, selected, half)
+    proof permutation_transitive(edges, selected, old edges)
+    prove every node in old nodes.size..left_nodes.size {
+      encloses(nodes[node], edges, offset)
+    } by {
+      part_is_enclosed(nodes[node], edges, 0, half, offset)
+    }
+
+    prove every node in left_nodes.size..nodes.size { encloses(nodes[node], edges, offset) } by {
+      part_is_enclosed(nodes[node], edges, half, edges.size, offset)
+    }
+
     :fork(left, right)
   }
 
-  nodes.push(Node { spine, radius, contents })
+  proof permutation_has_same_items(edges, old edges)
+  capsule = Capsule { spine, radius: radius_around(spine, edges) }
+  nodes.push(Node {
+    capsule,
+    contents,
+    from: proof_only(offset),
+    to: proof_only(offset + edges.size),
+  })
+
   nodes.size - 1
+}
+
+// Moves the half of the edges whose middles are lowest along an axis to the front. `select_nth`
+// could do that alone, but the prover can't use its claim that no edge is lost.
+fn divide_at_median(edit edges: [Edge], axis: Point) {
+  require not edges.is_empty()
+  claim is_permutation(edges, old edges)
+
+  var places = edges.map(edge => edge.middle().dot(axis))
+  sorted.select_nth(edit places, edges.size / 2, (a, b) => a < b)
+  median = places[edges.size / 2]
+
+  var low: Size = 0, at: Size = 0, high = edges.size
+  while at < high {
+    invariant low <= at and high <= edges.size and is_permutation(edges, old edges)
+
+    place = edges[at].middle().dot(axis)
+    if place > median {
+      high -= 1
+      edges.swap(at, high)
+      continue
+    }
+
+    if place < median {
+      edges.swap(at, low)
+      low += 1
+    }
+
+    at += 1
+  }
 }
 
 fn Edge.middle(self) -> Point { (@segment.start + @segment.end) * 0.5 }
@@ -75,8 +153,16 @@ fn Extremes.add(edit self, point: Point) {
 fn Extremes.is_wide(self) -> Bool { @right.x - @left.x >= @top.y - @bottom.y }
 
 fn spine_of(edges: [Edge]) -> Segment {
+  proved require edges.size > 0, are_scaled(edges)
+  claim ends_fit(result, 1.0)
+
   var ends = Extremes(edges[0].segment.start)
   for edge in edges {
+    invariant fits(ends.left, 1.0)
+      and fits(ends.right, 1.0)
+      and fits(ends.bottom, 1.0)
+      and fits(ends.top, 1.0)
+
     ends.add(edge.segment.start)
     ends.add(edge.segment.end)
   }
@@ -86,8 +172,14 @@ fn spine_of(edges: [Edge]) -> Segment {
 }
 
 fn radius_around(spine: Segment, edges: [Edge]) -> F64 {
+  proved require ends_fit(spine, 1.0), are_scaled(edges)
+  claim every edge in edges { Capsule { spine, radius: result }.holds(edge.segment) }
+
   var radius = 0.0
-  for edge in edges {
+  for at, edge in edges {
+    invariant radius >= 0.0
+    invariant every i in 0..at { Capsule { spine, radius }.holds(edges[i].segment) }
+
     farther_end = max(distance(spine, edge.segment.start), distance(spine, edge.segment.end))
     radius = max(radius, farther_end)
   }
@@ -139,7 +231,7 @@ fn could_beat(clearance: F64, nearest: Neighbor) -> Bool {
 
 // How far a point is outside a node's capsule. It's negative inside.
 inline fn Tree.clearance(self, node: Int, point: Point) -> F64 {
-  distance(@nodes[node].spine, point) - @nodes[node].radius
+  distance(@nodes[node].capsule.spine, point) - @nodes[node].capsule.radius
 }
 
 // One of the tree's edges, and how far along some path that comes closest to it.
@@ -152,8 +244,8 @@ pub fn Tree.contact(self, path: Segment, reach: F64) -> Contact? {
 }
 
 fn Tree.contact_in(self, node: Int, path: Segment, reach: F64) -> Contact? {
-  Node { spine, radius, contents } = @nodes[node]
-  if closest_approach(path, spine).distance - radius > reach { return none }
+  Node { capsule, contents, .. } = @nodes[node]
+  if closest_approach(path, capsule.spine).distance - capsule.radius > reach { return none }
   match contents {
     :leaf(from, to) => {
       for edge in from..to {
@@ -165,5 +257,53 @@ fn Tree.contact_in(self, node: Int, path: Segment, reach: F64) -> Contact? {
     }
     // allow(may-not-terminate): each child has half of its parent's edges.
     :fork(left, right) => @contact_in(left, path, reach) else @contact_in(right, path, reach)
+  }
+}
+
+spec fn are_scaled(edges: [Edge]) -> Bool {
+  every edge in edges { ends_fit(edge.segment, 1.0) }
+}
+
+// A capsule is convex, so it holds all of a segment if it holds both ends.
+spec fn Capsule.holds(self, segment: Segment) -> Bool {
+  ends_fit(@spine, 1.0)
+    and distance(@spine, segment.start) <= @radius
+    and distance(@spine, segment.end) <= @radius
+}
+
+// The node's capsule holds all of its edges. `edges` starts at `offset` in the tree's list.
+spec fn encloses(node: Node, edges: [Edge], offset: Int) -> Bool {
+  offset <= node.from < node.to <= offset + edges.size
+    and every i in node.from - offset..node.to - offset { node.capsule.holds(edges[i].segment) }
+}
+
+// A leaf lists all of its edges, and a fork shares them between two earlier nodes.
+spec fn is_linked(nodes: [Node], node: Int) -> Bool {
+  0 <= node < nodes.size and match nodes[node].contents {
+    :leaf(from, to) => from == nodes[node].from and to == nodes[node].to
+    :fork(left, right) => 0 <= left < node
+      and 0 <= right < node
+      and nodes[left].from == nodes[node].from
+      and nodes[left].to == nodes[right].from
+      and nodes[right].to == nodes[node].to
+  }
+}
+
+proof fn halves_are_permuted(a: [Edge], b: [Edge], half: Int) {
+  require 0 <= half <= a.size, a.size == b.size
+  require is_permutation(a[..half], b[..half]), is_permutation(a[half..], b[half..])
+  claim is_permutation(a, b)
+
+  prove identical(a, a[..half] + a[half..]) and identical(b, b[..half] + b[half..])
+}
+
+proof fn part_is_enclosed(node: Node, edges: [Edge], from: Int, to: Int, offset: Int) {
+  require 0 <= from <= to <= edges.size, encloses(node, edges[from..to], offset + from)
+  claim encloses(node, edges, offset)
+
+  prove every i in node.from - offset..node.to - offset {
+    node.capsule.holds(edges[i].segment)
+  } by {
+    prove node.capsule.holds(edges[from..to][i - from].segment)
   }
 }

@@ -27,3 +27,12 @@ test "a path has a contact if it reaches any edge in a plain list" (seed: u32, l
       and distance(tree.segment(found.edge), path.point_at(found.fraction)) <= least + 2.0 * noise
   }
 }
+
+test "edges are divided at their median, even if many tie" (seed: u32, layout: Layout) {
+  var rng = random.new(seed)
+  var edges =
+    random_segments(edit rng, layout, 2 + seed % 40).map(segment => Edge { segment, rank: 0 })
+  divide_at_median(edit edges, Point { x: 1.0, y: 0.0 })
+  places = edges.map(edge => edge.middle().x)
+  expect places[..places.size / 2].all(low => places[places.size / 2..].all(high => low <= high))
+}
