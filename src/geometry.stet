@@ -55,6 +55,7 @@ pub inline fn nearest_fraction(segment: Segment, point: Point) -> F64 {
 pub inline fn distance(segment: Segment, point: Point) -> F64 {
   // It isn't a NaN, which would slip through every comparison.
   claim if ends_fit(segment, 4.0) and fits(point, 4.0) { result >= 0.0 }
+  claim not result < 0.0
 
   along = (segment.end - segment.start) * nearest_fraction(segment, point)
   (point - segment.start - along).length()
@@ -63,12 +64,16 @@ pub inline fn distance(segment: Segment, point: Point) -> F64 {
 // A fraction of the way along one segment, and the distance from there to another.
 pub data Approach { fraction: F64, distance: F64 }
 
+pub spec fn Approach.is_sound(self) -> Bool { 0.0 <= @fraction <= 1.0 and @distance >= 0.0 }
+
 // Where `path` comes nearest to `other`. The distance is within 2 * noise of the true least one.
 //
 // That's at an end of one of them, or where they cross. The crossing of two nearly parallel
 // segments can't be placed accurately, so each candidate is measured and none is trusted. If the
 // computed crossing misses `other`, an end of `other` is within rounding of the path.
 pub fn closest_approach(path: Segment, other: Segment) -> Approach {
+  claim if ends_fit(path, 4.0) and ends_fit(other, 4.0) { result.is_sound() }
+
   var closest = Approach { fraction: 0.0, distance: distance(other, path.start) }
   closest.consider(path, other, 1.0)
   closest.consider(path, other, nearest_fraction(path, other.start))
@@ -78,14 +83,32 @@ pub fn closest_approach(path: Segment, other: Segment) -> Approach {
 }
 
 fn Approach.consider(edit self, path: Segment, other: Segment, fraction: F64) {
+  claim if (old self).is_sound() and 0.0 <= fraction <= 1.0 { @is_sound() }
+
   candidate = Approach { fraction, distance: distance(other, path.point_at(fraction)) }
   if candidate.distance < @distance { self = candidate }
 }
 
 // How far along `path` it crosses the endless line through `other`, if it does.
 fn line_crossing(path: Segment, other: Segment) -> F64? {
+  claim if ends_fit(path, 4.0) and ends_fit(other, 4.0) and result is some(fraction) {
+    0.0 <= fraction <= 1.0
+  }
+
   direction = other.end - other.start
   before = direction.cross(path.start - other.start)
   after = direction.cross(path.end - other.start)
-  if (before < 0.0) == (after < 0.0) { none } else { before / (before - after) }
+  prove if ends_fit(path, 4.0) and ends_fit(other, 4.0) {
+    before.abs() <= 200.0 and after.abs() <= 200.0
+  }
+
+  if (before < 0.0) == (after < 0.0) { return none }
+  proof crossing_is_between(before, after)
+  before / (before - after)
+}
+
+proof fn crossing_is_between(before: F64, after: F64) {
+  claim if (before < 0.0) != (after < 0.0) and before.abs() <= 200.0 and after.abs() <= 200.0 {
+    0.0 <= before / (before - after) <= 1.0
+  }
 }

@@ -201,15 +201,33 @@ pub fn Tree.segment(self, edge: Int) -> Segment { @edges[edge].segment }
 // The distance is at most 60u more than the true least one: 39u for a spine, 13u for its radius,
 // 4u for a tie and 4u to add those up.
 pub fn Tree.nearest(self, point: Point, hint: Int) -> Neighbor {
+  proved require fits(point, 4.0)
+  claim @has_neighbor(point, result)
+  claim result.distance <= distance(@segment(hint), point)
+
+  // Every edge was measured, or was skipped with a capsule that's too far away.
+  claim every edge in @edges { is_no_nearer(edge.segment, point, result.distance) }
+
   var nearest = Neighbor { edge: hint, distance: distance(@segment(hint), point) }
   @find_nearer(@nodes.size - 1, point, edit nearest)
   nearest
 }
 
 fn Tree.find_nearer(self, node: Int, point: Point, edit nearest: Neighbor) {
+  proved require 0 <= node < @nodes.size, fits(point, 4.0), @has_neighbor(point, nearest)
+  claim @has_neighbor(point, nearest) and nearest.distance <= old nearest.distance
+  claim every edge in @nodes[node].from..@nodes[node].to {
+    is_no_nearer(@edges[edge].segment, point, nearest.distance)
+  }
+
   match @nodes[node].contents {
     :leaf(from, to) => {
       for edge in from..to {
+        invariant @has_neighbor(point, nearest) and nearest.distance <= old nearest.distance
+        invariant every done in from..edge {
+          is_no_nearer(@edges[done].segment, point, nearest.distance)
+        }
+
         candidate = Neighbor { edge, distance: distance(@segment(edge), point) }
         if candidate.distance < nearest.distance { nearest = candidate }
       }
@@ -218,8 +236,11 @@ fn Tree.find_nearer(self, node: Int, point: Point, edit nearest: Neighbor) {
       var near = (left, @clearance(left, point)), far = (right, @clearance(right, point))
       if far.1 < near.1 { swap(edit near, edit far) }
 
+      proof skipping_is_safe(self, near.0, point, nearest)
+
       // allow(may-not-terminate): each child has half of its parent's edges.
       if could_beat(near.1, nearest) { @find_nearer(near.0, point, edit nearest) }
+      proof skipping_is_safe(self, far.0, point, nearest)
       if could_beat(far.1, nearest) { @find_nearer(far.0, point, edit nearest) }
     }
   }
@@ -240,10 +261,24 @@ pub data Contact { edge: Int, fraction: F64 }
 // Any edge that a path comes within `reach` of. If there's none, all of the path is truly more than
 // reach - 2 * noise from every edge.
 pub fn Tree.contact(self, path: Segment, reach: F64) -> Contact? {
+  proved require ends_fit(path, 4.0)
+  claim if result is some(contact) { @has_contact(path, reach, contact) }
+  claim if result is none and reach >= 0.0 {
+    every edge in @edges { is_out_of_reach(edge.segment, path, reach) }
+  }
+
   @contact_in(@nodes.size - 1, path, reach)
 }
 
 fn Tree.contact_in(self, node: Int, path: Segment, reach: F64) -> Contact? {
+  proved require 0 <= node < @nodes.size, ends_fit(path, 4.0)
+  claim if result is some(contact) { @has_contact(path, reach, contact) }
+  claim if result is none and reach >= 0.0 {
+    every edge in @nodes[node].from..@nodes[node].to {
+      is_out_of_reach(@edges[edge].segment, path, reach)
+    }
+  }
+
   Node { capsule, contents, .. } = @nodes[node]
   if closest_approach(path, capsule.spine).distance - capsule.radius > reach { return none }
   match contents {
@@ -257,6 +292,36 @@ fn Tree.contact_in(self, node: Int, path: Segment, reach: F64) -> Contact? {
     }
     // allow(may-not-terminate): each child has half of its parent's edges.
     :fork(left, right) => @contact_in(left, path, reach) else @contact_in(right, path, reach)
+  }
+}
+
+pub spec fn Tree.has_neighbor(self, point: Point, neighbor: Neighbor) -> Bool {
+  0 <= neighbor.edge < @edges.size
+    and identical(neighbor.distance, distance(@edges[neighbor.edge].segment, point))
+    and neighbor.distance >= 0.0
+}
+
+spec fn Tree.has_contact(self, path: Segment, reach: F64, contact: Contact) -> Bool {
+  0 <= contact.edge < @edges.size
+    and 0.0 <= contact.fraction <= 1.0
+    and contact.fraction == closest_approach(path, @edges[contact.edge].segment).fraction
+    and closest_approach(path, @edges[contact.edge].segment).distance <= reach
+}
+
+// Give or take 4u, the point is at least this far from the segment, or from a capsule around it.
+pub spec fn is_no_nearer(segment: Segment, point: Point, least: F64) -> Bool {
+  opaque
+  slack = 2.0 * F64.epsilon()
+  least <= slack or least <= distance(segment, point) or any capsule: Capsule {
+    capsule.holds(segment) and least <= distance(capsule.spine, point) - capsule.radius + slack
+  }
+}
+
+// The path stays more than `reach` from the segment, or from a capsule around it.
+pub spec fn is_out_of_reach(segment: Segment, path: Segment, reach: F64) -> Bool {
+  closest_approach(path, segment).distance > reach or any capsule: Capsule {
+    capsule.holds(segment)
+      and closest_approach(path, capsule.spine).distance - capsule.radius > reach
   }
 }
 
@@ -287,6 +352,27 @@ spec fn is_linked(nodes: [Node], node: Int) -> Bool {
       and nodes[left].to == nodes[right].from
       and nodes[right].to == nodes[node].to
   }
+}
+
+proof fn lower_limit_holds(segment: Segment, point: Point, high: F64, low: F64) {
+  about is_no_nearer(segment, point, high), is_no_nearer(segment, point, low)
+  claim if is_no_nearer(segment, point, high) and low <= high { is_no_nearer(segment, point, low) }
+
+  unfold is_no_nearer(segment, point, high)
+  unfold is_no_nearer(segment, point, low)
+}
+
+proof fn skipping_is_safe(tree: Tree, node: Int, point: Point, nearest: Neighbor) {
+  require 0 <= node < tree.nodes.size, fits(point, 4.0), nearest.distance >= 0.0
+  claim if not could_beat(tree.clearance(node, point), nearest) {
+    every edge in tree.nodes[node].from..tree.nodes[node].to {
+      is_no_nearer(tree.edges[edge].segment, point, nearest.distance)
+    }
+  }
+
+  prove encloses(tree.nodes[node], tree.edges, 0)
+  prove tree.nodes[node].capsule.holds(tree.edges[tree.nodes[node].from].segment)
+  prove tree.clearance(node, point) == tree.clearance(node, point)
 }
 
 proof fn halves_are_permuted(a: [Edge], b: [Edge], half: Int) {
