@@ -1,7 +1,7 @@
 // Measures from places on the edges of one outline, the source, to another, the target.
 
-import ./geometry { Point, distance }
-import ./tree { Neighbor, Tree }
+import ./geometry { Point, distance, fits }
+import ./tree { Neighbor, Tree, is_no_nearer }
 
 pub const last_position = 1 << 53
 
@@ -9,7 +9,11 @@ pub const last_position = 1 << 53
 // every subdivision come to an end, and convert exactly to a fraction from either end of the edge.
 pub type Position = Int where 0 <= it <= last_position
 
-pub fn fraction_of(position: Position) -> F64 { F64(position) / F64(last_position) }
+pub fn fraction_of(position: Position) -> F64 {
+  claim 0.0 <= result <= 1.0
+
+  F64(position) / F64(last_position)
+}
 
 // Part of one of the source's edges, including both of its ends.
 pub data Span { edge: Int, from: Position = 0, to: Position = last_position } where from <= to
@@ -24,21 +28,33 @@ pub fn Probe.whole_edges(self) -> List<Span> {
 }
 
 pub fn Probe.point(self, edge: Int, position: Position) -> Point {
+  require 0 <= edge < @source.edges.size
+  claim fits(result, 4.0)
+
   @source.segment(edge).point_at(fraction_of(position))
 }
 
 // `hint` is any edge of the target, and ideally one that's close by.
 pub fn Probe.sample(self, edge: Int, position: Position, hint: Int) -> Sample {
+  claim @is_sample(result) and result.edge == edge and result.position == position
+
   Sample { edge, position, nearest: @target.nearest(@point(edge, position), hint) }
 }
 
 pub fn Probe.distance_to(self, target_edge: Int, edge: Int, position: Position) -> F64 {
+  require 0 <= target_edge < @target.edges.size, 0 <= edge < @source.edges.size
+  claim result >= 0.0
+
   distance(@target.segment(target_edge), @point(edge, position))
 }
 
 // Bisects from `inside`, where a test holds, toward `outside`, where it doesn't. Returns a position
 // where it doesn't hold, one step past one where it does. Neither end is tested.
 pub fn first_outside(inside: Position, outside: Position, holds: fn(Position) -> Bool) -> Position {
+  claim if inside < outside { inside < result <= outside }
+  claim if inside > outside { inside > result >= outside }
+  claim if inside == outside { result == outside }
+
   var good = inside, bad = outside
   while (bad - good).abs() > 1 {
     decreases (bad - good).abs()
@@ -48,6 +64,56 @@ pub fn first_outside(inside: Position, outside: Position, holds: fn(Position) ->
   }
 
   bad
+}
+
+// The sample's distance is the one to the edge that it names, and no other edge is nearer.
+pub spec fn Probe.is_sample(self, sample: Sample) -> Bool {
+  0 <= sample.edge < @source.edges.size
+    and @target.has_neighbor(@point(sample.edge, sample.position), sample.nearest)
+    and @is_clear_for(@point(sample.edge, sample.position), sample.nearest.distance)
+}
+
+pub spec fn Probe.is_clear_for(self, point: Point, least: F64) -> Bool {
+  opaque
+  every edge in @target.edges { is_no_nearer(edge.segment, point, least) }
+}
+
+// A span of the source, and one edge of the target.
+pub data Cap { span: Span, target_edge: Int }
+
+// The place is in some span whose ends are both within `level` of the same edge of the target.
+// The distance to a segment is convex, so in exact arithmetic the place is within `level` too.
+pub spec fn Probe.is_capped(self, edge: Int, position: Int, level: F64) -> Bool {
+  opaque
+  any cap: Cap { cap.span.has(edge, position) and @holds_under(cap, level) }
+}
+
+pub spec fn Span.has(self, edge: Int, position: Int) -> Bool {
+  edge == @edge and @from <= position <= @to
+}
+
+pub spec fn Probe.holds_under(self, cap: Cap, level: F64) -> Bool {
+  Cap { span, target_edge } = cap
+  0 <= span.edge < @source.edges.size
+    and 0 <= target_edge < @target.edges.size
+    and @distance_to(target_edge, span.edge, span.from) <= level
+    and @distance_to(target_edge, span.edge, span.to) <= level
+}
+
+pub proof fn span_is_capped(probe: Probe, span: Span, target_edge: Int, level: F64) {
+  claim if probe.holds_under(Cap { span, target_edge }, level) {
+    every position in span.from..=span.to { probe.is_capped(span.edge, position, level) }
+  }
+}
+
+proof fn higher_level_caps(probe: Probe, edge: Int, position: Int, low: F64, high: F64) {
+  about probe.is_capped(edge, position, low), probe.is_capped(edge, position, high)
+  claim if probe.is_capped(edge, position, low) and low <= high {
+    probe.is_capped(edge, position, high)
+  }
+
+  unfold probe.is_capped(edge, position, low)
+  unfold probe.is_capped(edge, position, high)
 }
 
 expect first_outside(0, last_position, position => position < 77) == 77

@@ -220,6 +220,9 @@ fn Tree.find_nearer(self, node: Int, point: Point, edit nearest: Neighbor) {
     is_no_nearer(@edges[edge].segment, point, nearest.distance)
   }
 
+  claim terminates
+  decreases node
+
   match @nodes[node].contents {
     :leaf(from, to) => {
       for edge in from..to {
@@ -238,7 +241,7 @@ fn Tree.find_nearer(self, node: Int, point: Point, edit nearest: Neighbor) {
 
       proof skipping_is_safe(self, near.0, point, nearest)
 
-      // allow(may-not-terminate): each child has half of its parent's edges.
+      // allow(deep-input): each child has half of its parent's edges.
       if could_beat(near.1, nearest) { @find_nearer(near.0, point, edit nearest) }
       proof skipping_is_safe(self, far.0, point, nearest)
       if could_beat(far.1, nearest) { @find_nearer(far.0, point, edit nearest) }
