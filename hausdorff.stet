@@ -154,6 +154,8 @@ fn Comparison.measurement(self) -> Measurement {
 }
 
 fn Comparison.stretches(self, side: Side, tolerance: F64) -> List<Stretch> {
+  proved require tolerance >= 0.0
+
   var stretches = @scene.strays(side, tolerance).map(span => @stretch(side, span))
   stretches.sort_by(stretch => (stretch.start.segment, stretch.start.fraction))
   stretches

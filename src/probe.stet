@@ -1,6 +1,6 @@
 // Measures from places on the edges of one outline, the source, to another, the target.
 
-import ./geometry { Point, distance, fits }
+import ./geometry { Point, Segment, distance, fits }
 import ./tree { Neighbor, Tree, is_no_nearer }
 
 pub const last_position = 1 << 53
@@ -18,6 +18,14 @@ pub fn fraction_of(position: Position) -> F64 {
 // Part of one of the source's edges, including both of its ends.
 pub data Span { edge: Int, from: Position = 0, to: Position = last_position } where from <= to
 
+// The position that's a fraction of the way through the span, rounded down.
+pub fn Span.position_at(self, fraction: F64) -> Position {
+  require 0.0 <= fraction <= 1.0
+  claim @from <= result <= @to
+
+  @from + ((fraction * F64(@to - @from)).to_int(0, @to - @from) else never)
+}
+
 // A place on one of the source's edges, and the edge of the target that's nearest to it.
 pub data Sample { edge: Int, position: Position, nearest: Neighbor }
 
@@ -34,9 +42,17 @@ pub fn Probe.point(self, edge: Int, position: Position) -> Point {
   @source.segment(edge).point_at(fraction_of(position))
 }
 
+pub fn Probe.path(self, span: Span) -> Segment {
+  require 0 <= span.edge < @source.edges.size
+
+  Segment { start: @point(span.edge, span.from), end: @point(span.edge, span.to) }
+}
+
 // `hint` is any edge of the target, and ideally one that's close by.
 pub fn Probe.sample(self, edge: Int, position: Position, hint: Int) -> Sample {
+  require 0 <= edge < @source.edges.size, 0 <= hint < @target.edges.size
   claim @is_sample(result) and result.edge == edge and result.position == position
+  claim result.nearest.distance <= @distance_to(hint, edge, position)
 
   Sample { edge, position, nearest: @target.nearest(@point(edge, position), hint) }
 }
@@ -50,13 +66,23 @@ pub fn Probe.distance_to(self, target_edge: Int, edge: Int, position: Position) 
 
 // Bisects from `inside`, where a test holds, toward `outside`, where it doesn't. Returns a position
 // where it doesn't hold, one step past one where it does. Neither end is tested.
-pub fn first_outside(inside: Position, outside: Position, holds: fn(Position) -> Bool) -> Position {
+pub fn first_outside(
+  inside: Position,
+  outside: Position,
+  holds: pure fn(Position) -> Bool,
+) -> Position {
   claim if inside < outside { inside < result <= outside }
   claim if inside > outside { inside > result >= outside }
   claim if inside == outside { result == outside }
+  claim if inside < outside { result - 1 == inside or holds(result - 1) }
+  claim if inside > outside { result + 1 == inside or holds(result + 1) }
 
   var good = inside, bad = outside
   while (bad - good).abs() > 1 {
+    invariant if inside < outside { inside <= good < bad <= outside }
+    invariant if inside > outside { inside >= good > bad >= outside }
+    invariant if inside == outside { good == bad and bad == outside }
+    invariant good == inside or holds(good)
     decreases (bad - good).abs()
 
     middle = (good + bad) / 2

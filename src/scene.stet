@@ -52,6 +52,8 @@ pub fn Scene.farthest_in(self, side: Side, span: Span) -> Sample {
 
 // The spans of one side that are beyond a tolerance, which is in the caller's units.
 pub fn Scene.strays(self, side: Side, tolerance: F64) -> List<Span> {
+  proved require tolerance >= 0.0
+
   stray_spans(@probe(side), @scale.apply_to_length(tolerance))
 }
 

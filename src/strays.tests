@@ -1,3 +1,4 @@
+import ./geometry { Segment }
 import ./probe { fraction_of }
 import ./tree { Tree }
 import ../tests/shapes { dot, line }

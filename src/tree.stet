@@ -282,6 +282,9 @@ fn Tree.contact_in(self, node: Int, path: Segment, reach: F64) -> Contact? {
     }
   }
 
+  claim terminates
+  decreases node
+
   Node { capsule, contents, .. } = @nodes[node]
   if closest_approach(path, capsule.spine).distance - capsule.radius > reach { return none }
   match contents {
@@ -293,7 +296,7 @@ fn Tree.contact_in(self, node: Int, path: Segment, reach: F64) -> Contact? {
 
       none
     }
-    // allow(may-not-terminate): each child has half of its parent's edges.
+    // allow(deep-input): each child has half of its parent's edges.
     :fork(left, right) => @contact_in(left, path, reach) else @contact_in(right, path, reach)
   }
 }
@@ -304,7 +307,7 @@ pub spec fn Tree.has_neighbor(self, point: Point, neighbor: Neighbor) -> Bool {
     and neighbor.distance >= 0.0
 }
 
-spec fn Tree.has_contact(self, path: Segment, reach: F64, contact: Contact) -> Bool {
+pub spec fn Tree.has_contact(self, path: Segment, reach: F64, contact: Contact) -> Bool {
   0 <= contact.edge < @edges.size
     and 0.0 <= contact.fraction <= 1.0
     and contact.fraction == closest_approach(path, @edges[contact.edge].segment).fraction
