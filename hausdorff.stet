@@ -4,6 +4,9 @@
 
 pub module
 
+must not panic
+must terminate
+
 import ./src/bounds { is_above }
 import ./src/geometry { all_fit, nearest_fraction }
 import ./src/outline { Outline }
@@ -127,7 +130,9 @@ pub fn check(first: [Segment], second: [Segment], tolerance: F64) -> Report fail
 }
 
 // A scene, and what's needed to report on it in the caller's terms.
-data Comparison { first: Outline, second: Outline, scene: Scene }
+type Comparison { first: Outline, second: Outline, scene: Scene }
+  claim @first.origins.size == @scene.first.edges.size
+  claim @second.origins.size == @scene.second.edges.size
 
 fn Comparison.new(first_segments: [Segment], second_segments: [Segment]) -> Comparison {
   validate(:first, first_segments)
@@ -155,6 +160,9 @@ fn Comparison.measurement(self) -> Measurement {
 
 fn Comparison.stretches(self, side: Side, tolerance: F64) -> List<Stretch> {
   proved require tolerance >= 0.0
+  claim every stretch in result {
+    names_one_segment(stretch, @first.origins.size, @second.origins.size)
+  }
 
   var stretches = @scene.strays(side, tolerance).map(span => @stretch(side, span))
   stretches.sort_by(stretch => (stretch.start.segment, stretch.start.fraction))
@@ -162,6 +170,9 @@ fn Comparison.stretches(self, side: Side, tolerance: F64) -> List<Stretch> {
 }
 
 fn Comparison.stretch(self, side: Side, span: Span) -> Stretch {
+  proved require 0 <= span.edge < @scene.tree(side).edges.size
+  claim names_one_segment(result, @first.origins.size, @second.origins.size)
+
   from = @spot(side, span.edge, fraction_of(span.from))
   to = @spot(side, span.edge, fraction_of(span.to))
   (start, end) = if from.fraction <= to.fraction { (from, to) } else { (to, from) }
@@ -169,6 +180,8 @@ fn Comparison.stretch(self, side: Side, span: Span) -> Stretch {
 }
 
 fn Comparison.gap(self, side: Side, peak: Sample) -> Gap {
+  proved require @scene.probe(side).is_sample(peak)
+
   probe = @scene.probe(side)
   neighbor = probe.target.segment(peak.nearest.edge)
   foot = nearest_fraction(neighbor, probe.point(peak.edge, peak.position))
@@ -180,6 +193,8 @@ fn Comparison.gap(self, side: Side, peak: Sample) -> Gap {
 }
 
 fn Comparison.spot(self, side: Side, edge_index: Int, fraction: F64) -> Spot {
+  proved require 0 <= edge_index < @scene.tree(side).edges.size
+
   edge = @scene.tree(side).edges[edge_index]
   origin = if side is :first { @first.origins[edge.rank] } else { @second.origins[edge.rank] }
   Spot {

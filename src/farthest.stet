@@ -22,6 +22,7 @@ type Search { probe: Probe, best: Sample, pieces: Heap<Piece> }
 // distance says, and the point itself is truly within `noise` of that.
 pub fn farthest_point(probe: Probe, spans: [Span]) -> Sample {
   require not spans.is_empty()
+  proved require every span in spans { 0 <= span.edge < probe.source.edges.size }
   claim probe.is_sample(result) and any span in spans { span.has(result.edge, result.position) }
 
   // No place is left out: each is under a ceiling that's at most 2 * noise above the result.
@@ -35,6 +36,7 @@ pub fn farthest_point(probe: Probe, spans: [Span]) -> Sample {
   var hint = search.best.nearest.edge
   for at, span in spans {
     invariant identical(search.probe, probe) and search.stays_in(spans)
+    invariant 0 <= hint < probe.target.edges.size
     invariant every i in 0..at {
       every position in spans[i].from..=spans[i].to { search.accounts_for(spans[i].edge, position) }
     }
@@ -84,6 +86,8 @@ pub fn farthest_point(probe: Probe, spans: [Span]) -> Sample {
 fn is_higher(a: Piece, b: Piece) -> Bool { a.ceiling > b.ceiling }
 
 fn ceiling_from(probe: Probe, target_edge: Int, span: Span) -> F64 {
+  proved require 0 <= target_edge < probe.target.edges.size,
+    0 <= span.edge < probe.source.edges.size
   claim result >= 0.0
   claim every position in span.from..=span.to { probe.is_capped(span.edge, position, result) } by {
     span_is_capped(probe, span, target_edge, result)
@@ -102,6 +106,7 @@ fn Search.could_gain(self, ceiling: F64) -> Bool {
 }
 
 fn Search.visit(edit self, edge: Int, position: Position, hint: Int) -> Sample {
+  proved require 0 <= edge < @probe.source.edges.size, 0 <= hint < @probe.target.edges.size
   claim @probe.is_sample(result) and result.edge == edge and result.position == position
   claim identical(@best, result) or identical(@best, old @best)
   claim level_of(@best) >= level_of(old @best)
@@ -110,6 +115,7 @@ fn Search.visit(edit self, edge: Int, position: Position, hint: Int) -> Sample {
 
   sample = @probe.sample(edge, position, hint)
   if sample.nearest.distance > @best.nearest.distance { @best = sample }
+  proof level_is_higher(@best)
   proof span_is_capped(
     @probe,
     Span { edge, from: position, to: position },
@@ -159,9 +165,10 @@ fn Search.split(edit self, piece: Piece) {
   claim @places_left() < (old self).places_left() + places_in(piece)
 
   Piece { start, end, .. } = piece
+  to_start = @probe.pair(start.nearest.edge, start.edge)
+  to_end = @probe.pair(end.nearest.edge, start.edge)
   tie = first_outside(start.position, end.position - 1, position => {
-    @probe.distance_to(start.nearest.edge, start.edge, position)
-      <= @probe.distance_to(end.nearest.edge, start.edge, position)
+    to_start.distance_at(position) <= to_end.distance_at(position)
   })
 
   middle = @visit(start.edge, tie, end.nearest.edge)
@@ -210,6 +217,10 @@ spec fn is_inside(piece: Piece, spans: [Span]) -> Bool {
 spec fn Search.stays_in(self, spans: [Span]) -> Bool {
   (any span in spans { span.has(@best.edge, @best.position) })
     and every piece in @pieces.items() { is_inside(piece, spans) }
+}
+
+proof fn level_is_higher(best: Sample) {
+  claim if best.nearest.distance >= 0.0 { best.nearest.distance <= level_of(best) }
 }
 
 proof fn discarding_is_safe(search: Search, highest: Piece) {

@@ -6,12 +6,12 @@ import ./geometry { Point, Segment, all_fit, ends_fit, fits }
 // Where a segment is in the caller's list, and whether it runs the other way there.
 pub data Origin { index: Int, is_reversed: Bool }
 
-// `origins` has an entry for each of the `segments`.
 pub type Outline { pub readonly segments: List<Segment>, pub readonly origins: List<Origin> }
+  claim @segments.size == @origins.size
+  claim every origin in @origins { 0 <= origin.index < @origins.size }
 
 pub fn Outline.new(segments: [Segment]) -> Outline {
-  claim every origin in result.origins { 0 <= origin.index < segments.size }
-  claim result.segments.size == segments.size and result.origins.size == segments.size
+  claim result.segments.size == segments.size
   claim every i, origin in result.origins {
     identical(result.segments[i], segment_of(key_of(segments[origin.index])))
   }

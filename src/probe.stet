@@ -23,7 +23,9 @@ pub fn Span.position_at(self, fraction: F64) -> Position {
   require 0.0 <= fraction <= 1.0
   claim @from <= result <= @to
 
-  @from + ((fraction * F64(@to - @from)).to_int(0, @to - @from) else never)
+  steps = fraction * F64(@to - @from)
+  proof part_is_no_larger(fraction, F64(@to - @from))
+  @from + (steps.to_int(0, @to - @from) else never)
 }
 
 // A place on one of the source's edges, and the edge of the target that's nearest to it.
@@ -61,7 +63,20 @@ pub fn Probe.distance_to(self, target_edge: Int, edge: Int, position: Position) 
   require 0 <= target_edge < @target.edges.size, 0 <= edge < @source.edges.size
   claim result >= 0.0
 
-  distance(@target.segment(target_edge), @point(edge, position))
+  @pair(target_edge, edge).distance_at(position)
+}
+
+// One edge of each outline, for measuring between them many times.
+pub data Pair { source: Segment, target: Segment }
+
+pub fn Probe.pair(self, target_edge: Int, edge: Int) -> Pair {
+  require 0 <= target_edge < @target.edges.size, 0 <= edge < @source.edges.size
+
+  Pair { source: @source.segment(edge), target: @target.segment(target_edge) }
+}
+
+pub fn Pair.distance_at(self, position: Position) -> F64 {
+  distance(@target, @source.point_at(fraction_of(position)))
 }
 
 // Bisects from `inside`, where a test holds, toward `outside`, where it doesn't. Returns a position
@@ -78,12 +93,12 @@ pub fn first_outside(
   claim if inside > outside { result + 1 == inside or holds(result + 1) }
 
   var good = inside, bad = outside
-  while (bad - good).abs() > 1 {
+  while max(bad - good, good - bad) > 1 {
     invariant if inside < outside { inside <= good < bad <= outside }
     invariant if inside > outside { inside >= good > bad >= outside }
     invariant if inside == outside { good == bad and bad == outside }
     invariant good == inside or holds(good)
-    decreases (bad - good).abs()
+    decreases max(bad - good, good - bad)
 
     middle = (good + bad) / 2
     if holds(middle) { good = middle } else { bad = middle }
@@ -130,6 +145,11 @@ pub proof fn span_is_capped(probe: Probe, span: Span, target_edge: Int, level: F
   claim if probe.holds_under(Cap { span, target_edge }, level) {
     every position in span.from..=span.to { probe.is_capped(span.edge, position, level) }
   }
+}
+
+proof fn part_is_no_larger(fraction: F64, whole: F64) {
+  require 0.0 <= fraction <= 1.0, 0.0 <= whole, whole.is_finite()
+  claim 0.0 <= fraction * whole <= whole
 }
 
 proof fn higher_level_caps(probe: Probe, edge: Int, position: Int, low: F64, high: F64) {

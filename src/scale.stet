@@ -122,7 +122,7 @@ pub fn Scale.restore(self, point: Point) -> Point {
   Point { x: @restore_length(point.x), y: @restore_length(point.y) }
 }
 
-fn Scale.restore_length(self, length: F64) -> F64 { length * 2.0 * @unit() }
+pub fn Scale.restore_length(self, length: F64) -> F64 { length * 2.0 * @unit() }
 
 // The margin, in the caller's units.
 pub fn Scale.rounding(self) -> F64 { @restore_length(margin) }
@@ -130,8 +130,19 @@ pub fn Scale.rounding(self) -> F64 { @restore_length(margin) }
 // The bounds, in the caller's units, around a scaled distance that the search found. One that's too
 // large for a float is between the largest float and infinity.
 pub fn Scale.bounds_around(self, distance: F64) -> Bounds {
+  proved require distance >= 0.0
+
+  proof @restoring_keeps_order(distance - margin, distance + margin)
+  proof @restoring_keeps_order(0.0, distance + margin)
   Bounds {
     lower: @restore_length(distance - margin).clamp(0.0, F64.max_value()),
     upper: @restore_length(distance + margin),
   }
+}
+
+pub proof fn Scale.restoring_keeps_order(self, a: F64, b: F64) {
+  claim if a <= b { @restore_length(a) <= @restore_length(b) }
+  claim @restore_length(0.0) == 0.0
+
+  prove if a <= b { a * 2.0 <= b * 2.0 }
 }

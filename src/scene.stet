@@ -20,6 +20,7 @@ pub data Scene { scale: Scale, first: Tree, second: Tree, is_exact_match: Bool }
 
 // Both lists are in the standard form.
 pub fn Scene.new(first: [Segment], second: [Segment]) -> Scene {
+  proved require first.size > 0, second.size > 0
   proved require all_fit(first, F64.max_value()), all_fit(second, F64.max_value())
 
   scale = Scale(first, second)
@@ -47,6 +48,8 @@ pub fn Scene.farthest(self, side: Side) -> Sample {
 }
 
 pub fn Scene.farthest_in(self, side: Side, span: Span) -> Sample {
+  proved require 0 <= span.edge < @tree(side).edges.size
+
   farthest_point(@probe(side), [span])
 }
 
@@ -58,6 +61,8 @@ pub fn Scene.strays(self, side: Side, tolerance: F64) -> List<Span> {
 }
 
 pub fn Scene.bounds(self, peak: Sample) -> Bounds {
+  proved require peak.nearest.distance >= 0.0
+
   // This needs no margin, so an unchanged outline passes even a tolerance of 0.
   if @is_exact_match { return Bounds { lower: 0.0, upper: 0.0 } }
   @scale.bounds_around(peak.nearest.distance)

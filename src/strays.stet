@@ -87,18 +87,15 @@ fn Search.exit(self, near: Sample, end: Position) -> Position? {
       or @probe.is_capped(near.edge, position, @cover)
   }
 
-  if @covers(near, end) {
+  pair = @probe.pair(near.nearest.edge, near.edge)
+  if pair.distance_at(end) <= @cover {
     proof @cover_between(near, end)
     return none
   }
 
-  exit = first_outside(near.position, end, position => @covers(near, position))
+  exit = first_outside(near.position, end, position => pair.distance_at(position) <= @cover)
   proof @cover_between(near, if exit < near.position { exit + 1 } else { exit - 1 })
   exit
-}
-
-fn Search.covers(self, near: Sample, position: Position) -> Bool {
-  @probe.distance_to(near.nearest.edge, near.edge, position) <= @cover
 }
 
 spec fn Search.is_near(self, near: Sample) -> Bool {
@@ -123,7 +120,8 @@ spec fn is_in(spans: [Span], edge: Int, position: Int) -> Bool {
 }
 
 proof fn Search.cover_between(self, near: Sample, end: Position) {
-  require @is_near(near), end == near.position or @covers(near, end)
+  require @is_near(near),
+    end == near.position or @probe.distance_to(near.nearest.edge, near.edge, end) <= @cover
   claim every position in min(near.position, end)..=max(near.position, end) {
     @probe.is_capped(near.edge, position, @cover)
   }

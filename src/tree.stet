@@ -8,6 +8,12 @@ import ./geometry { Point, Segment, all_fit, closest_approach, distance, ends_fi
 
 const leaf_size = 4
 
+// Each level halves the edges, and no list has more than 2^56. A lookup counts the levels down,
+// which shows that it can't run out of stack.
+const most_levels = 56
+
+type Levels = Int where 0 <= it <= most_levels
+
 // 4u. A node that could only be this much nearer is skipped. Otherwise rounding would have every
 // lookup visit all the copies of a repeated segment.
 const tie = 2.0 * F64.epsilon()
@@ -52,13 +58,15 @@ pub fn Tree.new(segments: [Segment]) -> Tree {
 
 // Adds a node for the edges that start at `offset` in the tree's list, and returns its index.
 fn add_node(edit nodes: List<Node>, edit edges: [Edge], offset: Int) -> Int {
-  proved require edges.size > 0, are_scaled(edges)
+  proved require edges.size > 0, are_scaled(edges), 0 <= offset <= (1 << 56) - edges.size
   claim is_permutation(edges, old edges)
   claim old nodes.size <= result and result == nodes.size - 1
   claim every node in 0..old nodes.size { identical(nodes[node], (old nodes)[node]) }
   claim nodes[result].from == offset and nodes[result].to == offset + edges.size
   claim every node in old nodes.size..nodes.size { is_linked(nodes, node) }
   claim every node in old nodes.size..nodes.size { encloses(nodes[node], edges, offset) }
+
+  decreases edges.size
 
   spine = spine_of(edges)
   contents: Contents = if edges.size <= leaf_size {
@@ -70,7 +78,6 @@ fn add_node(edit nodes: List<Node>, edit edges: [Edge], offset: Int) -> Int {
     proof permutation_has_same_items(selected, old edges)
     prove are_scaled(selected)
 
-    // allow(may-not-terminate): each call has half of the edges.
     left = add_node(edit nodes, edit edges[..half], offset)
     spec left_edges = edges[..half]
     spec left_nodes = nodes
@@ -189,19 +196,25 @@ fn radius_around(spine: Segment, edges: [Edge]) -> F64 {
 
 // The axis that the edges' middles are most spread along.
 fn widest_axis(edges: [Edge]) -> Point {
+  proved require edges.size > 0
+
   var middles = Extremes(edges[0].middle())
   for edge in edges { middles.add(edge.middle()) }
   if middles.is_wide() { Point { x: 1.0, y: 0.0 } } else { Point { x: 0.0, y: 1.0 } }
 }
 
-pub fn Tree.segment(self, edge: Int) -> Segment { @edges[edge].segment }
+pub fn Tree.segment(self, edge: Int) -> Segment {
+  proved require 0 <= edge < @edges.size
+
+  @edges[edge].segment
+}
 
 // The edge that's nearest to a point. The nearer that the edge `hint` is, the sooner it's found.
 //
 // The distance is at most 60u more than the true least one: 39u for a spine, 13u for its radius,
 // 4u for a tie and 4u to add those up.
 pub fn Tree.nearest(self, point: Point, hint: Int) -> Neighbor {
-  proved require fits(point, 4.0)
+  proved require 0 <= hint < @edges.size, fits(point, 4.0)
   claim @has_neighbor(point, result)
   claim result.distance <= distance(@segment(hint), point)
 
@@ -209,19 +222,18 @@ pub fn Tree.nearest(self, point: Point, hint: Int) -> Neighbor {
   claim every edge in @edges { is_no_nearer(edge.segment, point, result.distance) }
 
   var nearest = Neighbor { edge: hint, distance: distance(@segment(hint), point) }
-  @find_nearer(@nodes.size - 1, point, edit nearest)
+  @find_nearer(@nodes.size - 1, most_levels, point, edit nearest)
   nearest
 }
 
-fn Tree.find_nearer(self, node: Int, point: Point, edit nearest: Neighbor) {
-  proved require 0 <= node < @nodes.size, fits(point, 4.0), @has_neighbor(point, nearest)
+fn Tree.find_nearer(self, node: Int, levels: Levels, point: Point, edit nearest: Neighbor) {
+  proved require @has_node(node, levels), fits(point, 4.0), @has_neighbor(point, nearest)
   claim @has_neighbor(point, nearest) and nearest.distance <= old nearest.distance
   claim every edge in @nodes[node].from..@nodes[node].to {
     is_no_nearer(@edges[edge].segment, point, nearest.distance)
   }
 
-  claim terminates
-  decreases node
+  decreases levels
 
   match @nodes[node].contents {
     :leaf(from, to) => {
@@ -241,10 +253,9 @@ fn Tree.find_nearer(self, node: Int, point: Point, edit nearest: Neighbor) {
 
       proof skipping_is_safe(self, near.0, point, nearest)
 
-      // allow(deep-input): each child has half of its parent's edges.
-      if could_beat(near.1, nearest) { @find_nearer(near.0, point, edit nearest) }
+      if could_beat(near.1, nearest) { @find_nearer(near.0, levels - 1, point, edit nearest) }
       proof skipping_is_safe(self, far.0, point, nearest)
-      if could_beat(far.1, nearest) { @find_nearer(far.0, point, edit nearest) }
+      if could_beat(far.1, nearest) { @find_nearer(far.0, levels - 1, point, edit nearest) }
     }
   }
 }
@@ -270,11 +281,11 @@ pub fn Tree.contact(self, path: Segment, reach: F64) -> Contact? {
     every edge in @edges { is_out_of_reach(edge.segment, path, reach) }
   }
 
-  @contact_in(@nodes.size - 1, path, reach)
+  @contact_in(@nodes.size - 1, most_levels, path, reach)
 }
 
-fn Tree.contact_in(self, node: Int, path: Segment, reach: F64) -> Contact? {
-  proved require 0 <= node < @nodes.size, ends_fit(path, 4.0)
+fn Tree.contact_in(self, node: Int, levels: Levels, path: Segment, reach: F64) -> Contact? {
+  proved require @has_node(node, levels), ends_fit(path, 4.0)
   claim if result is some(contact) { @has_contact(path, reach, contact) }
   claim if result is none and reach >= 0.0 {
     every edge in @nodes[node].from..@nodes[node].to {
@@ -282,8 +293,7 @@ fn Tree.contact_in(self, node: Int, path: Segment, reach: F64) -> Contact? {
     }
   }
 
-  claim terminates
-  decreases node
+  decreases levels
 
   Node { capsule, contents, .. } = @nodes[node]
   if closest_approach(path, capsule.spine).distance - capsule.radius > reach { return none }
@@ -296,9 +306,14 @@ fn Tree.contact_in(self, node: Int, path: Segment, reach: F64) -> Contact? {
 
       none
     }
-    // allow(deep-input): each child has half of its parent's edges.
-    :fork(left, right) => @contact_in(left, path, reach) else @contact_in(right, path, reach)
+    :fork(left, right) => {
+      @contact_in(left, levels - 1, path, reach) else @contact_in(right, levels - 1, path, reach)
+    }
   }
+}
+
+spec fn Tree.has_node(self, node: Int, levels: Int) -> Bool {
+  0 <= node < @nodes.size and 0 <= levels and @nodes[node].to - @nodes[node].from <= 1 << levels
 }
 
 pub spec fn Tree.has_neighbor(self, point: Point, neighbor: Neighbor) -> Bool {
@@ -348,7 +363,7 @@ spec fn encloses(node: Node, edges: [Edge], offset: Int) -> Bool {
     and every i in node.from - offset..node.to - offset { node.capsule.holds(edges[i].segment) }
 }
 
-// A leaf lists all of its edges, and a fork shares them between two earlier nodes.
+// A leaf lists all of its edges, and a fork halves them between two earlier nodes.
 spec fn is_linked(nodes: [Node], node: Int) -> Bool {
   0 <= node < nodes.size and match nodes[node].contents {
     :leaf(from, to) => from == nodes[node].from and to == nodes[node].to
@@ -357,6 +372,7 @@ spec fn is_linked(nodes: [Node], node: Int) -> Bool {
       and nodes[left].from == nodes[node].from
       and nodes[left].to == nodes[right].from
       and nodes[right].to == nodes[node].to
+      and nodes[left].to - nodes[left].from == (nodes[node].to - nodes[node].from) / 2
   }
 }
 
