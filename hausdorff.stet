@@ -10,8 +10,9 @@ must terminate
 import ./src/bounds { is_above }
 import ./src/geometry { all_fit, nearest_fraction }
 import ./src/outline { Outline }
-import ./src/probe { Sample, Span, fraction_of }
-import ./src/scene { Scene }
+import ./src/probe { Sample, Span, fraction_of, fractions_keep_order }
+import ./src/scale { Scale }
+import ./src/scene { Scene, is_scaled_from }
 
 // `Point { x, y }`, which is std's `vectors.Vec2<F64>`.
 pub type Point = geometry.Point
@@ -91,6 +92,13 @@ pub fn measure(first: [Segment], second: [Segment]) -> Measurement fails Invalid
   claim if fails problem { is_first_fault(problem, first, second) }
   claim if succeeds { has_the_worst(result) }
   claim if succeeds { is_rounding_small(result.rounding, first, second) }
+  claim if succeeds {
+    any scale: Scale {
+      scale.rounding() == result.rounding
+        and has_witnesses(result.from_first, :first, first, second, scale)
+        and has_witnesses(result.from_second, :second, first, second, scale)
+    }
+  }
 
   comparison = Comparison(first, second)
   comparison.measurement()
@@ -116,7 +124,10 @@ pub fn check(first: [Segment], second: [Segment], tolerance: F64) -> Report fail
 
   claim if succeeds and result.verdict is not :failed { result.stretches.is_empty() }
   claim if succeeds {
-    every stretch in result.stretches { names_one_segment(stretch, first.size, second.size) }
+    any scale: Scale {
+      scale.rounding() == result.measurement.rounding
+        and every stretch in result.stretches { names_its_segment(stretch, first, second, scale) }
+    }
   }
 
   if tolerance.is_nan() or tolerance < 0.0 { fail :bad_tolerance }
@@ -131,8 +142,9 @@ pub fn check(first: [Segment], second: [Segment], tolerance: F64) -> Report fail
 
 // A scene, and what's needed to report on it in the caller's terms.
 type Comparison { first: Outline, second: Outline, scene: Scene }
-  claim @first.origins.size == @scene.first.edges.size
-  claim @second.origins.size == @scene.second.edges.size
+  claim all_fit(@first.given, F64.max_value()) and all_fit(@second.given, F64.max_value())
+  claim is_scaled_from(@scene.first, @first.segments, @scene.scale)
+  claim is_scaled_from(@scene.second, @second.segments, @scene.scale)
 
 fn Comparison.new(first_segments: [Segment], second_segments: [Segment]) -> Comparison {
   validate(:first, first_segments)
@@ -161,7 +173,7 @@ fn Comparison.measurement(self) -> Measurement {
 fn Comparison.stretches(self, side: Side, tolerance: F64) -> List<Stretch> {
   proved require tolerance >= 0.0
   claim every stretch in result {
-    names_one_segment(stretch, @first.origins.size, @second.origins.size)
+    names_its_segment(stretch, @first.given, @second.given, @scene.scale)
   }
 
   var stretches = @scene.strays(side, tolerance).map(span => @stretch(side, span))
@@ -171,16 +183,20 @@ fn Comparison.stretches(self, side: Side, tolerance: F64) -> List<Stretch> {
 
 fn Comparison.stretch(self, side: Side, span: Span) -> Stretch {
   proved require 0 <= span.edge < @scene.tree(side).edges.size
-  claim names_one_segment(result, @first.origins.size, @second.origins.size)
+  claim names_its_segment(result, @first.given, @second.given, @scene.scale)
 
   from = @spot(side, span.edge, fraction_of(span.from))
   to = @spot(side, span.edge, fraction_of(span.to))
   (start, end) = if from.fraction <= to.fraction { (from, to) } else { (to, from) }
-  Stretch { start, end, gap: @gap(side, @scene.farthest_in(side, span)) }
+  peak = @scene.farthest_in(side, span)
+  proof fractions_keep_order(span.from, peak.position)
+  proof fractions_keep_order(peak.position, span.to)
+  Stretch { start, end, gap: @gap(side, peak) }
 }
 
 fn Comparison.gap(self, side: Side, peak: Sample) -> Gap {
   proved require @scene.probe(side).is_sample(peak)
+  claim has_witnesses(result, side, @first.given, @second.given, @scene.scale)
 
   probe = @scene.probe(side)
   neighbor = probe.target.segment(peak.nearest.edge)
@@ -193,10 +209,18 @@ fn Comparison.gap(self, side: Side, peak: Sample) -> Gap {
 }
 
 fn Comparison.spot(self, side: Side, edge_index: Int, fraction: F64) -> Spot {
-  proved require 0 <= edge_index < @scene.tree(side).edges.size
+  proved require 0 <= edge_index < @scene.tree(side).edges.size, 0.0 <= fraction <= 1.0
+  claim is_on_its_segment(result, @first.given, @second.given, @scene.scale)
 
   edge = @scene.tree(side).edges[edge_index]
-  origin = if side is :first { @first.origins[edge.rank] } else { @second.origins[edge.rank] }
+  outline = if side is :first { @first } else { @second }
+  origin = outline.origins[edge.rank]
+  proof @scene.scale.point_is_along(
+    outline.segments[edge.rank],
+    outline.given[origin.index],
+    origin.is_reversed,
+    fraction,
+  )
   Spot {
     side,
     segment: origin.index,
@@ -254,8 +278,39 @@ spec fn is_rounding_small(rounding: F64, first: [Segment], second: [Segment]) ->
   }
 }
 
-spec fn names_one_segment(stretch: Stretch, first_count: Int, second_count: Int) -> Bool {
-  Stretch { start, end, .. } = stretch
-  count = if start.side is :first { first_count } else { second_count }
-  start.side == end.side and start.segment == end.segment and 0 <= start.segment < count
+spec fn is_on_its_segment(spot: Spot, first: [Segment], second: [Segment], scale: Scale) -> Bool {
+  segments = if spot.side is :first { first } else { second }
+  0 <= spot.segment < segments.size
+    and scale.is_along(segments[spot.segment], spot.fraction, spot.point)
+}
+
+// The farthest point is on this side, and the nearest is on the other.
+spec fn has_witnesses(
+  gap: Gap,
+  side: Side,
+  first: [Segment],
+  second: [Segment],
+  scale: Scale,
+) -> Bool {
+  gap.farthest.side == side
+    and gap.nearest.side != side
+    and is_on_its_segment(gap.farthest, first, second, scale)
+    and is_on_its_segment(gap.nearest, first, second, scale)
+}
+
+// Both ends and the worst point between them are on the one segment that they all name.
+spec fn names_its_segment(
+  stretch: Stretch,
+  first: [Segment],
+  second: [Segment],
+  scale: Scale,
+) -> Bool {
+  Stretch { start, end, gap } = stretch
+  start.side == end.side
+    and start.segment == end.segment
+    and start.segment == gap.farthest.segment
+    and start.fraction <= gap.farthest.fraction <= end.fraction
+    and is_on_its_segment(start, first, second, scale)
+    and is_on_its_segment(end, first, second, scale)
+    and has_witnesses(gap, start.side, first, second, scale)
 }

@@ -6,28 +6,30 @@ import ./geometry { Point, Segment, all_fit, ends_fit, fits }
 // Where a segment is in the caller's list, and whether it runs the other way there.
 pub data Origin { index: Int, is_reversed: Bool }
 
-pub type Outline { pub readonly segments: List<Segment>, pub readonly origins: List<Origin> }
-  claim @segments.size == @origins.size
-  claim every origin in @origins { 0 <= origin.index < @origins.size }
+// `given` is the caller's list, and `origins` has an entry for each of the `segments`.
+pub type Outline {
+  pub readonly given: ProofOnly<List<Segment>>,
+  pub readonly segments: List<Segment>,
+  pub readonly origins: List<Origin>,
+}
+  claim @segments.size == @given.size and @origins.size == @given.size
+  claim every i, origin in @origins {
+    0 <= origin.index < @given.size
+      and stands_for(@segments[i], @given[origin.index], origin.is_reversed)
+  }
+  claim every index in 0..@given.size {
+    any origin in @origins { origin.index == index }
+  }
 
 pub fn Outline.new(segments: [Segment]) -> Outline {
-  claim result.segments.size == segments.size
-  claim every i, origin in result.origins {
-    identical(result.segments[i], segment_of(key_of(segments[origin.index])))
-  }
-
-  claim every i, origin in result.origins {
-    if ends_fit(segments[origin.index], F64.max_value()) {
-      is_copy(result.segments[i], segments[origin.index], origin.is_reversed)
-    }
-  }
-
+  claim identical(result.given, segments)
   claim every size: F64 {
     if size.is_finite() and all_fit(segments, size) { all_fit(result.segments, size) }
   }
 
   entries = sorted_entries(segments)
   Outline {
+    given: proof_only(segments),
     segments: entries.map(entry => segment_of(entry.key)),
     origins: entries.map(entry => entry.origin),
   }
@@ -59,6 +61,10 @@ fn sorted_entries(segments: [Segment]) -> List<Entry> {
       and entry.origin.is_reversed == is_reversed(segments[entry.origin.index])
   }
 
+  claim every index in 0..segments.size {
+    any entry in result { entry.origin.index == index }
+  }
+
   var entries = List.filled_by(segments.size, index => {
     segment = segments[index]
     Entry { key: key_of(segment), origin: Origin { index, is_reversed: is_reversed(segment) } }
@@ -67,6 +73,13 @@ fn sorted_entries(segments: [Segment]) -> List<Entry> {
   spec unsorted = entries
   prove identical(unsorted.map(entry => entry.key), segments.map(key_of))
   entries.sort_with((a, b) => comes_before(a.key, b.key))
+  proof permutation_has_same_items(unsorted, entries)
+  prove every index in 0..segments.size {
+    any entry in entries { entry.origin.index == index }
+  } by {
+    prove unsorted[index].origin.index == index
+  }
+
   entries
 }
 
@@ -97,6 +110,12 @@ fn segment_of(key: SegmentKey) -> Segment {
 }
 
 fn comes_before(a: SegmentKey, b: SegmentKey) -> Bool { a < b }
+
+// The segment is the original's standard form, and unless that isn't finite, has the same ends.
+pub spec fn stands_for(segment: Segment, original: Segment, is_turned: Bool) -> Bool {
+  identical(segment, segment_of(key_of(original)))
+    and (not ends_fit(original, F64.max_value()) or is_copy(segment, original, is_turned))
+}
 
 pub spec fn is_copy(segment: Segment, original: Segment, is_turned: Bool) -> Bool {
   if is_turned {

@@ -147,6 +147,12 @@ pub proof fn span_is_capped(probe: Probe, span: Span, target_edge: Int, level: F
   }
 }
 
+pub proof fn fractions_keep_order(a: Position, b: Position) {
+  require a <= b
+  claim fraction_of(a) <= fraction_of(b)
+  claim 1.0 - fraction_of(a) >= 1.0 - fraction_of(b)
+}
+
 proof fn part_is_no_larger(fraction: F64, whole: F64) {
   require 0.0 <= fraction <= 1.0, 0.0 <= whole, whole.is_finite()
   claim 0.0 <= fraction * whole <= whole

@@ -3,6 +3,7 @@
 
 import ./bounds { Bounds }
 import ./geometry { Point, Segment, all_fit, ends_fit, noise }
+import ./outline { is_copy }
 
 // How far each bound is from the distance that was found. The search needs 3 * noise of it. The
 // rest leaves room to find a stretch that's surely beyond any tolerance under the lower bound.
@@ -145,4 +146,102 @@ pub proof fn Scale.restoring_keeps_order(self, a: F64, b: F64) {
   claim @restore_length(0.0) == 0.0
 
   prove if a <= b { a * 2.0 <= b * 2.0 }
+}
+
+// The point is that fraction of the way along the segment, give or take `noise` in each scaled
+// coordinate. The sum is done at that scale, since it could overflow in the caller's units.
+pub spec fn Scale.is_along(self, segment: Segment, fraction: F64, point: Point) -> Bool {
+  opaque
+  Segment { start, end } = @apply(segment)
+  0.0 <= fraction <= 1.0
+    and @is_about(point.x, start.x + (end.x - start.x) * fraction)
+    and @is_about(point.y, start.y + (end.y - start.y) * fraction)
+}
+
+spec fn Scale.is_about(self, length: F64, scaled: F64) -> Bool {
+  @restore_length(scaled - noise) <= length <= @restore_length(scaled + noise)
+}
+
+// A point of a scaled copy is restored to its place on the original.
+pub proof fn Scale.point_is_along(
+  self,
+  segment: Segment,
+  original: Segment,
+  is_turned: Bool,
+  fraction: F64,
+) {
+  require is_copy(segment, original, is_turned),
+    ends_fit(@apply(segment), 1.0),
+    0.0 <= fraction <= 1.0
+  claim @is_along(
+    original,
+    if is_turned { 1.0 - fraction } else { fraction },
+    @restore(@apply(segment).point_at(fraction)),
+  )
+
+  (start, end) = if is_turned {
+    (original.end, original.start)
+  } else {
+    (original.start, original.end)
+  }
+
+  @coordinate_is_along(segment.start.x, segment.end.x, start.x, end.x, fraction)
+  @coordinate_is_along(segment.start.y, segment.end.y, start.y, end.y, fraction)
+  cases is_turned, fraction <= 0.5
+}
+
+proof fn Scale.coordinate_is_along(
+  self,
+  start: F64,
+  end: F64,
+  given_start: F64,
+  given_end: F64,
+  fraction: F64,
+) {
+  spec a = @apply_to_length(start)
+  spec b = @apply_to_length(end)
+  spec from = @apply_to_length(given_start)
+  spec to = @apply_to_length(given_end)
+  spec found = if fraction <= 0.5 { a + (b - a) * fraction } else { b - (b - a) * (1.0 - fraction) }
+
+  require start == given_start,
+    end == given_end,
+    a.abs() <= 1.0,
+    b.abs() <= 1.0,
+    0.0 <= fraction <= 1.0
+
+  claim @is_about(@restore_length(found), from + (to - from) * fraction)
+  claim @is_about(@restore_length(found), to + (from - to) * (1.0 - fraction))
+
+  @scaling_keeps_equals(start, given_start)
+  @scaling_keeps_equals(end, given_end)
+  mixes_agree(a, b, from, to, fraction)
+  @restoring_keeps_it_about(found, from + (to - from) * fraction)
+  @restoring_keeps_it_about(found, to + (from - to) * (1.0 - fraction))
+}
+
+proof fn Scale.scaling_keeps_equals(self, a: F64, b: F64) {
+  require a == b
+  claim @apply_to_length(a) == @apply_to_length(b)
+
+  prove a / @unit() <= b / @unit() and b / @unit() <= a / @unit()
+}
+
+proof fn mixes_agree(a: F64, b: F64, from: F64, to: F64, fraction: F64) {
+  spec found = if fraction <= 0.5 { a + (b - a) * fraction } else { b - (b - a) * (1.0 - fraction) }
+  spec forward = from + (to - from) * fraction
+  spec backward = to + (from - to) * (1.0 - fraction)
+
+  require a == from, b == to, a.abs() <= 1.0, b.abs() <= 1.0, 0.0 <= fraction <= 1.0
+
+  claim forward - noise <= found <= forward + noise
+  claim backward - noise <= found <= backward + noise
+}
+
+proof fn Scale.restoring_keeps_it_about(self, found: F64, scaled: F64) {
+  require scaled - noise <= found <= scaled + noise
+  claim @is_about(@restore_length(found), scaled)
+
+  @restoring_keeps_order(scaled - noise, found)
+  @restoring_keeps_order(found, scaled + noise)
 }

@@ -22,6 +22,8 @@ pub data Scene { scale: Scale, first: Tree, second: Tree, is_exact_match: Bool }
 pub fn Scene.new(first: [Segment], second: [Segment]) -> Scene {
   proved require first.size > 0, second.size > 0
   proved require all_fit(first, F64.max_value()), all_fit(second, F64.max_value())
+  claim is_scaled_from(result.first, first, result.scale)
+    and is_scaled_from(result.second, second, result.scale)
 
   scale = Scale(first, second)
   Scene {
@@ -66,4 +68,13 @@ pub fn Scene.bounds(self, peak: Sample) -> Bounds {
   // This needs no margin, so an unchanged outline passes even a tolerance of 0.
   if @is_exact_match { return Bounds { lower: 0.0, upper: 0.0 } }
   @scale.bounds_around(peak.nearest.distance)
+}
+
+// The tree has each of the segments, scaled, and nothing else.
+pub spec fn is_scaled_from(tree: Tree, segments: [Segment], scale: Scale) -> Bool {
+  tree.edges.size == segments.size
+    and (every edge in tree.edges { identical(edge.segment, scale.apply(segments[edge.rank])) })
+    and every rank in 0..segments.size {
+      any edge in tree.edges { edge.rank == rank }
+    }
 }
