@@ -52,7 +52,7 @@ pub data Measurement {
 // segment, and are in its direction. `gap` is how far the stretch gets from the other outline.
 pub data Stretch { start: Spot, end: Spot, gap: Gap }
 
-// There are stretches only if the verdict is `:failed`. They're in order of side, segment and
+// There are stretches exactly when the verdict is `:failed`. They're in order of side, segment and
 // fraction, and hold every point that's more than `measurement.rounding` beyond the tolerance.
 pub data Report { verdict: Verdict, measurement: Measurement, stretches: List<Stretch> }
 
@@ -122,7 +122,7 @@ pub fn check(first: [Segment], second: [Segment], tolerance: F64) -> Report fail
       and (result.verdict is :failed) == (result.measurement.worst.bounds.lower > tolerance)
   }
 
-  claim if succeeds and result.verdict is not :failed { result.stretches.is_empty() }
+  claim if succeeds { (result.verdict is :failed) == (result.stretches.size > 0) }
   claim if succeeds {
     any scale: Scale {
       scale.rounding() == result.measurement.rounding
@@ -137,7 +137,17 @@ pub fn check(first: [Segment], second: [Segment], tolerance: F64) -> Report fail
   if verdict is not :failed { return Report { verdict, measurement, stretches: [] } }
 
   stretches = comparison.stretches(:first, tolerance) + comparison.stretches(:second, tolerance)
-  Report { verdict, measurement, stretches }
+  Report { verdict, measurement, stretches: at_least_the_worst(stretches, measurement.worst) }
+}
+
+// The margin in the bounds should always leave room to find a stretch, but that rests on error
+// bounds that aren't proved. The worst point is beyond a failed tolerance in any case.
+fn at_least_the_worst(take stretches: List<Stretch>, worst: Gap) -> List<Stretch> {
+  if stretches.is_empty() {
+    [Stretch { start: worst.farthest, end: worst.farthest, gap: worst }]
+  } else {
+    stretches
+  }
 }
 
 // A scene, and what's needed to report on it in the caller's terms.
