@@ -9,7 +9,7 @@ must terminate
 
 import ./src/bounds { is_above }
 import ./src/geometry { all_fit, nearest_fraction }
-import ./src/outline { Outline }
+import ./src/outline { Outline, lists_all }
 import ./src/probe { Sample, Span, fraction_of, fractions_keep_order }
 import ./src/scale { Scale }
 import ./src/scene { Scene, is_scaled_from }
@@ -93,6 +93,10 @@ pub fn measure(first: [Segment], second: [Segment]) -> Measurement fails Invalid
   claim if succeeds { has_the_worst(result) }
   claim if succeeds { is_rounding_small(result.rounding, first, second) }
   claim if succeeds {
+    (result.worst.bounds.upper == 0.0) == (lists_all(first, second) and lists_all(second, first))
+  }
+
+  claim if succeeds {
     any scale: Scale {
       scale.rounding() == result.rounding
         and has_witnesses(result.from_first, :first, first, second, scale)
@@ -155,12 +159,16 @@ type Comparison { first: Outline, second: Outline, scene: Scene }
   claim all_fit(@first.given, F64.max_value()) and all_fit(@second.given, F64.max_value())
   claim is_scaled_from(@scene.first, @first.segments, @scene.scale)
   claim is_scaled_from(@scene.second, @second.segments, @scene.scale)
+  claim @scene.is_exact_match
+    == (lists_all(@first.given, @second.given) and lists_all(@second.given, @first.given))
 
 fn Comparison.new(first_segments: [Segment], second_segments: [Segment]) -> Comparison {
   validate(:first, first_segments)
   validate(:second, second_segments)
   first = Outline(first_segments)
   second = Outline(second_segments)
+  proof first.forms_compare(second)
+  proof second.forms_compare(first)
   Comparison { scene: Scene(first.segments, second.segments), first, second }
 }
 

@@ -20,6 +20,7 @@ pub type Outline {
   claim every index in 0..@given.size {
     any origin in @origins { origin.index == index }
   }
+  claim if all_fit(@given, F64.max_value()) { is_standard(@segments) }
 
 pub fn Outline.new(segments: [Segment]) -> Outline {
   claim identical(result.given, segments)
@@ -28,6 +29,15 @@ pub fn Outline.new(segments: [Segment]) -> Outline {
   }
 
   entries = sorted_entries(segments)
+  prove every entry in entries {
+    if all_fit(segments, F64.max_value()) {
+      place_of(segment_of(entry.key)) == entry.key
+        and ends_fit(segment_of(entry.key), F64.max_value())
+    }
+  } by {
+    form_keeps_its_key(segments[entry.origin.index])
+  }
+
   Outline {
     given: proof_only(segments),
     segments: entries.map(entry => segment_of(entry.key)),
@@ -38,10 +48,25 @@ pub fn Outline.new(segments: [Segment]) -> Outline {
 // Whether every one of `wanted` is in `segments`, however often either repeats it. Both lists are
 // in the standard form, so one pass finds them all.
 pub fn has_all(segments: [Segment], wanted: [Segment]) -> Bool {
+  proved require is_standard(segments), is_standard(wanted)
+  claim result == every segment in wanted { segments.has(segment) }
+
   var at: Size = 0
-  for segment in wanted {
-    while at < segments.size and segments[at] != segment { at += 1 }
+  for done, segment in wanted {
+    invariant at <= segments.size and every i in 0..done { segments.has(wanted[i]) }
+    invariant every i in 0..at {
+      every j in done..wanted.size { segments[i] != wanted[j] }
+    }
+
+    spec from = at
+    while at < segments.size and segments[at] != segment {
+      invariant from <= at <= segments.size and every i in 0..at { segments[i] != segment }
+
+      at += 1
+    }
+
     if at == segments.size { return false }
+    proof earlier_ones_are_unwanted(segments, wanted, at, done)
   }
 
   true
@@ -122,6 +147,116 @@ pub spec fn is_copy(segment: Segment, original: Segment, is_turned: Bool) -> Boo
     segment.start == original.end and segment.end == original.start
   } else {
     segment.start == original.start and segment.end == original.end
+  }
+}
+
+spec fn place_of(segment: Segment) -> SegmentKey {
+  opaque
+  (point_key(segment.start), point_key(segment.end))
+}
+
+// The segments are finite, and in order.
+pub spec fn is_standard(segments: [Segment]) -> Bool {
+  all_fit(segments, F64.max_value()) and every i in 0..segments.size {
+    every j in 0..i { place_of(segments[j]) <= place_of(segments[i]) }
+  }
+}
+
+// Each of `wanted` is in `segments`, one way round or the other.
+pub spec fn lists_all(segments: [Segment], wanted: [Segment]) -> Bool {
+  every segment in wanted {
+    any other in segments { is_same(segment, other) }
+  }
+}
+
+pub spec fn is_same(a: Segment, b: Segment) -> Bool { is_copy(a, b, false) or is_copy(a, b, true) }
+
+// Comparing the standard forms is the same as comparing what the caller gave.
+pub proof fn Outline.forms_compare(self, other: Outline) {
+  require all_fit(@given, F64.max_value()), all_fit(other.given, F64.max_value())
+  claim lists_all(@given, other.given) == every segment in other.segments { @segments.has(segment) }
+
+  prove every i in 0..@segments.size {
+    every j in 0..other.segments.size {
+      (@segments[i] == other.segments[j])
+        == is_same(other.given[other.origins[j].index], @given[@origins[i].index])
+    }
+  } by {
+    same_has_same_form(@given[@origins[i].index], other.given[other.origins[j].index])
+  }
+
+  prove every j in 0..other.segments.size {
+    if @segments.has(other.segments[j]) {
+      any given in @given { is_same(other.given[other.origins[j].index], given) }
+    }
+  }
+
+  prove every index in 0..other.given.size {
+    if every segment in other.segments { @segments.has(segment) } {
+      any given in @given { is_same(other.given[index], given) }
+    }
+  } by {
+    prove any origin in other.origins { origin.index == index }
+  }
+}
+
+proof fn keys_match_points(a: Point, b: Point) {
+  require fits(a, F64.max_value()), fits(b, F64.max_value())
+  claim (a == b) == (point_key(a) == point_key(b))
+
+  bits_match_numbers(a.x, b.x)
+  bits_match_numbers(a.y, b.y)
+}
+
+proof fn bits_match_numbers(a: F64, b: F64) {
+  require a.is_finite(), b.is_finite()
+  claim (a == b) == ((a + 0.0).ordered_bits() == (b + 0.0).ordered_bits())
+}
+
+proof fn places_match_segments(a: Segment, b: Segment) {
+  about place_of(a), place_of(b)
+  claim if ends_fit(a, F64.max_value()) and ends_fit(b, F64.max_value()) {
+    (a == b) == (place_of(a) == place_of(b))
+  } by {
+    keys_match_points(a.start, b.start)
+    keys_match_points(a.end, b.end)
+  }
+}
+
+proof fn form_keeps_its_key(segment: Segment) {
+  require ends_fit(segment, F64.max_value())
+  claim ends_fit(segment_of(key_of(segment)), F64.max_value())
+  claim place_of(segment_of(key_of(segment))) == key_of(segment)
+
+  keys_match_points(point_of(point_key(segment.start)), segment.start)
+  keys_match_points(point_of(point_key(segment.end)), segment.end)
+}
+
+proof fn same_has_same_form(a: Segment, b: Segment) {
+  require ends_fit(a, F64.max_value()), ends_fit(b, F64.max_value())
+  claim (segment_of(key_of(a)) == segment_of(key_of(b))) == is_same(b, a)
+
+  form_keeps_its_key(a)
+  form_keeps_its_key(b)
+  keys_match_points(a.start, b.start)
+  keys_match_points(a.start, b.end)
+  keys_match_points(a.end, b.start)
+  keys_match_points(a.end, b.end)
+}
+
+proof fn earlier_ones_are_unwanted(segments: [Segment], wanted: [Segment], at: Int, done: Int) {
+  require is_standard(segments),
+    is_standard(wanted),
+    0 <= at < segments.size,
+    0 <= done < wanted.size
+  require segments[at] == wanted[done], every i in 0..at { segments[i] != wanted[done] }
+  claim every i in 0..at {
+    every j in done..wanted.size { segments[i] != wanted[j] }
+  } by {
+    prove place_of(segments[i]) <= place_of(segments[at])
+    prove place_of(segments[at]) == place_of(wanted[done])
+    prove place_of(wanted[done]) <= place_of(wanted[j])
+    prove place_of(segments[i]) != place_of(wanted[done])
   }
 }
 

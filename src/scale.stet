@@ -66,7 +66,7 @@ spec fn largest_float_with(exponent: Exponent) -> F64 {
 // The worst cases among the sizes that share an exponent.
 proof fn limits_hold(exponent: Exponent) {
   claim largest_float_with(exponent) / power_of_two(exponent) <= 2.0
-  claim margin * 2.0 * power_of_two(exponent) <= 1.2e-13 * power_of_two(exponent)
+  claim 0.0 < margin * 2.0 * power_of_two(exponent) <= 1.2e-13 * power_of_two(exponent)
 }
 
 proof fn division_keeps_order(number: F64, top: F64, unit: F64) {
@@ -132,9 +132,11 @@ pub fn Scale.rounding(self) -> F64 { @restore_length(margin) }
 // large for a float is between the largest float and infinity.
 pub fn Scale.bounds_around(self, distance: F64) -> Bounds {
   proved require distance >= 0.0
+  claim result.upper > 0.0
 
   proof @restoring_keeps_order(distance - margin, distance + margin)
-  proof @restoring_keeps_order(0.0, distance + margin)
+  proof @restoring_keeps_order(margin, distance + margin)
+  proof limits_hold(@exponent)
   Bounds {
     lower: @restore_length(distance - margin).clamp(0.0, F64.max_value()),
     upper: @restore_length(distance + margin),

@@ -2,8 +2,8 @@
 
 import ./bounds { Bounds }
 import ./farthest { farthest_point }
-import ./geometry { Segment, all_fit }
-import ./outline { has_all }
+import ./geometry { Segment }
+import ./outline { has_all, is_standard }
 import ./probe { Probe, Sample, Span }
 import ./scale { Scale }
 import ./strays { stray_spans }
@@ -18,10 +18,12 @@ pub fn Side.other(self) -> Side {
 
 pub data Scene { scale: Scale, first: Tree, second: Tree, is_exact_match: Bool }
 
-// Both lists are in the standard form.
 pub fn Scene.new(first: [Segment], second: [Segment]) -> Scene {
   proved require first.size > 0, second.size > 0
-  proved require all_fit(first, F64.max_value()), all_fit(second, F64.max_value())
+  proved require is_standard(first), is_standard(second)
+  claim result.is_exact_match
+    == ((every segment in second { first.has(segment) })
+      and every segment in first { second.has(segment) })
   claim is_scaled_from(result.first, first, result.scale)
     and is_scaled_from(result.second, second, result.scale)
 
@@ -64,6 +66,7 @@ pub fn Scene.strays(self, side: Side, tolerance: F64) -> List<Span> {
 
 pub fn Scene.bounds(self, peak: Sample) -> Bounds {
   proved require peak.nearest.distance >= 0.0
+  claim (result.upper == 0.0) == @is_exact_match
 
   // This needs no margin, so an unchanged outline passes even a tolerance of 0.
   if @is_exact_match { return Bounds { lower: 0.0, upper: 0.0 } }
