@@ -104,6 +104,13 @@ pub fn measure(first: [Segment], second: [Segment]) -> Measurement fails Invalid
     }
   }
 
+  claim if succeeds {
+    if Comparison(first, second) returns comparison {
+      comparison.is_worst_gap(:first, result.from_first)
+        and comparison.is_worst_gap(:second, result.from_second)
+    }
+  }
+
   comparison = Comparison(first, second)
   comparison.measurement()
 }
@@ -163,6 +170,11 @@ type Comparison { first: Outline, second: Outline, scene: Scene }
     == (lists_all(@first.given, @second.given) and lists_all(@second.given, @first.given))
 
 fn Comparison.new(first_segments: [Segment], second_segments: [Segment]) -> Comparison {
+  claim if succeeds {
+    identical(result.first.given, first_segments)
+      and identical(result.second.given, second_segments)
+  }
+
   validate(:first, first_segments)
   validate(:second, second_segments)
   first = Outline(first_segments)
@@ -182,6 +194,8 @@ fn validate(side: Side, segments: [Segment]) fails InvalidInput {
 fn is_finite(point: Point) -> Bool { point.x.is_finite() and point.y.is_finite() }
 
 fn Comparison.measurement(self) -> Measurement {
+  claim @is_worst_gap(:first, result.from_first) and @is_worst_gap(:second, result.from_second)
+
   from_first = @gap(:first, @scene.farthest(:first))
   from_second = @gap(:second, @scene.farthest(:second))
   worst = if is_above(from_second.bounds, from_first.bounds) { from_second } else { from_first }
@@ -293,6 +307,19 @@ spec fn is_rounding_small(rounding: F64, first: [Segment], second: [Segment]) ->
         and all_fit(second, size) {
       rounding <= 1.2e-13 * size
     }
+  }
+}
+
+// Unless the outlines match exactly, the gap is that of a sample that no place is much above.
+spec fn Comparison.is_worst_gap(self, side: Side, gap: Gap) -> Bool {
+  @scene.is_exact_match or any peak: Sample {
+    @scene.probe(side).is_sample(peak)
+      and @scene.is_peak(side, peak)
+      and @scene.scale.brackets(gap.bounds, peak.nearest.distance)
+      and identical(
+        gap.farthest.point,
+        @scene.scale.restore(@scene.probe(side).point(peak.edge, peak.position)),
+      )
   }
 }
 

@@ -133,10 +133,14 @@ pub fn Scale.rounding(self) -> F64 { @restore_length(margin) }
 pub fn Scale.bounds_around(self, distance: F64) -> Bounds {
   proved require distance >= 0.0
   claim result.upper > 0.0
+  claim @brackets(result, distance)
 
   proof @restoring_keeps_order(distance - margin, distance + margin)
   proof @restoring_keeps_order(margin, distance + margin)
   proof limits_hold(@exponent)
+  prove distance - margin <= distance - noise and distance + 3.0 * noise <= distance + margin
+  proof @restoring_keeps_order(distance - margin, distance - noise)
+  proof @restoring_keeps_order(distance + 3.0 * noise, distance + margin)
   Bounds {
     lower: @restore_length(distance - margin).clamp(0.0, F64.max_value()),
     upper: @restore_length(distance + margin),
@@ -148,6 +152,12 @@ pub proof fn Scale.restoring_keeps_order(self, a: F64, b: F64) {
   claim @restore_length(0.0) == 0.0
 
   prove if a <= b { a * 2.0 <= b * 2.0 }
+}
+
+// The bounds leave the room that a search needs on each side of the distance that it found.
+pub spec fn Scale.brackets(self, bounds: Bounds, distance: F64) -> Bool {
+  (bounds.lower == 0.0 or bounds.lower <= @restore_length(distance - noise))
+    and bounds.upper >= @restore_length(distance + 3.0 * noise)
 }
 
 // The point is that fraction of the way along the segment, give or take `noise` in each scaled

@@ -2,9 +2,9 @@
 
 import ./bounds { Bounds }
 import ./farthest { farthest_point }
-import ./geometry { Segment }
+import ./geometry { Segment, noise }
 import ./outline { has_all, is_standard }
-import ./probe { Probe, Sample, Span }
+import ./probe { Probe, Sample, Span, last_position }
 import ./scale { Scale }
 import ./strays { stray_spans }
 import ./tree { Tree }
@@ -46,6 +46,8 @@ pub fn Scene.probe(self, side: Side) -> Probe {
 
 // The point on one side that's farthest from the other.
 pub fn Scene.farthest(self, side: Side) -> Sample {
+  claim @probe(side).is_sample(result) and (@is_exact_match or @is_peak(side, result))
+
   probe = @probe(side)
   if @is_exact_match { return probe.sample(0, 0, hint: 0) }  // Any point will do.
   farthest_point(probe, probe.whole_edges())
@@ -67,10 +69,21 @@ pub fn Scene.strays(self, side: Side, tolerance: F64) -> List<Span> {
 pub fn Scene.bounds(self, peak: Sample) -> Bounds {
   proved require peak.nearest.distance >= 0.0
   claim (result.upper == 0.0) == @is_exact_match
+  claim @is_exact_match or @scale.brackets(result, peak.nearest.distance)
 
   // This needs no margin, so an unchanged outline passes even a tolerance of 0.
   if @is_exact_match { return Bounds { lower: 0.0, upper: 0.0 } }
   @scale.bounds_around(peak.nearest.distance)
+}
+
+// Every place on this side is under a ceiling that's at most 2 * noise above the sample.
+pub spec fn Scene.is_peak(self, side: Side, peak: Sample) -> Bool {
+  opaque
+  every edge in 0..@tree(side).edges.size {
+    every position in 0..=last_position {
+      @probe(side).is_capped(edge, position, peak.nearest.distance + 2.0 * noise)
+    }
+  }
 }
 
 // The tree has each of the segments, scaled, and nothing else.
