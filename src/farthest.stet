@@ -4,6 +4,8 @@
 // it's greatest at an end. The distance to the whole target is no more than that, which gives the
 // piece a ceiling. A piece whose ceiling is no higher than the best point so far is discarded.
 
+part lemmas/farthest
+
 import ./geometry { noise }
 import ./probe { Position, Probe, Sample, Span, first_outside, span_is_capped }
 
@@ -217,21 +219,6 @@ spec fn is_inside(piece: Piece, spans: [Span]) -> Bool {
 spec fn Search.stays_in(self, spans: [Span]) -> Bool {
   (any span in spans { span.has(@best.edge, @best.position) })
     and every piece in @pieces.items() { is_inside(piece, spans) }
-}
-
-proof fn level_is_higher(best: Sample) {
-  claim if best.nearest.distance >= 0.0 { best.nearest.distance <= level_of(best) }
-}
-
-proof fn discarding_is_safe(search: Search, highest: Piece) {
-  require is_piece(search.probe, highest), highest.ceiling <= level_of(search.best)
-  require every piece in search.pieces.items() { piece.ceiling <= highest.ceiling }
-  claim is_under(search.probe, highest, level_of(search.best))
-  claim every piece in search.pieces.items() {
-    is_under(search.probe, piece, level_of(search.best))
-  } by {
-    prove is_under(search.probe, piece, piece.ceiling)
-  }
 }
 
 spec fn is_under(probe: Probe, piece: Piece, level: F64) -> Bool {

@@ -1,6 +1,8 @@
 // Puts a caller's segments in a standard order and direction. Everything is measured on that form,
 // so how they were listed can't change even the last bit of a result.
 
+part lemmas/outline
+
 import ./geometry { Point, Segment, all_fit, ends_fit, fits }
 
 // Where a segment is in the caller's list, and whether it runs the other way there.
@@ -171,111 +173,9 @@ pub spec fn lists_all(segments: [Segment], wanted: [Segment]) -> Bool {
 
 pub spec fn is_same(a: Segment, b: Segment) -> Bool { is_copy(a, b, false) or is_copy(a, b, true) }
 
-// Comparing the standard forms is the same as comparing what the caller gave.
-pub proof fn Outline.forms_compare(self, other: Outline) {
-  require all_fit(@given, F64.max_value()), all_fit(other.given, F64.max_value())
-  claim lists_all(@given, other.given) == every segment in other.segments { @segments.has(segment) }
-
-  prove every i in 0..@segments.size {
-    every j in 0..other.segments.size {
-      (@segments[i] == other.segments[j])
-        == is_same(other.given[other.origins[j].index], @given[@origins[i].index])
-    }
-  } by {
-    same_has_same_form(@given[@origins[i].index], other.given[other.origins[j].index])
-  }
-
-  prove every j in 0..other.segments.size {
-    if @segments.has(other.segments[j]) {
-      any given in @given { is_same(other.given[other.origins[j].index], given) }
-    }
-  }
-
-  prove every index in 0..other.given.size {
-    if every segment in other.segments { @segments.has(segment) } {
-      any given in @given { is_same(other.given[index], given) }
-    }
-  } by {
-    prove any origin in other.origins { origin.index == index }
-  }
-}
-
-proof fn keys_match_points(a: Point, b: Point) {
-  require fits(a, F64.max_value()), fits(b, F64.max_value())
-  claim (a == b) == (point_key(a) == point_key(b))
-
-  bits_match_numbers(a.x, b.x)
-  bits_match_numbers(a.y, b.y)
-}
-
-proof fn bits_match_numbers(a: F64, b: F64) {
-  require a.is_finite(), b.is_finite()
-  claim (a == b) == ((a + 0.0).ordered_bits() == (b + 0.0).ordered_bits())
-}
-
-proof fn places_match_segments(a: Segment, b: Segment) {
-  about place_of(a), place_of(b)
-  claim if ends_fit(a, F64.max_value()) and ends_fit(b, F64.max_value()) {
-    (a == b) == (place_of(a) == place_of(b))
-  } by {
-    keys_match_points(a.start, b.start)
-    keys_match_points(a.end, b.end)
-  }
-}
-
-proof fn form_keeps_its_key(segment: Segment) {
-  require ends_fit(segment, F64.max_value())
-  claim ends_fit(segment_of(key_of(segment)), F64.max_value())
-  claim place_of(segment_of(key_of(segment))) == key_of(segment)
-
-  keys_match_points(point_of(point_key(segment.start)), segment.start)
-  keys_match_points(point_of(point_key(segment.end)), segment.end)
-}
-
-proof fn same_has_same_form(a: Segment, b: Segment) {
-  require ends_fit(a, F64.max_value()), ends_fit(b, F64.max_value())
-  claim (segment_of(key_of(a)) == segment_of(key_of(b))) == is_same(b, a)
-
-  form_keeps_its_key(a)
-  form_keeps_its_key(b)
-  keys_match_points(a.start, b.start)
-  keys_match_points(a.start, b.end)
-  keys_match_points(a.end, b.start)
-  keys_match_points(a.end, b.end)
-}
-
-proof fn earlier_ones_are_unwanted(segments: [Segment], wanted: [Segment], at: Int, done: Int) {
-  require is_standard(segments),
-    is_standard(wanted),
-    0 <= at < segments.size,
-    0 <= done < wanted.size
-  require segments[at] == wanted[done], every i in 0..at { segments[i] != wanted[done] }
-  claim every i in 0..at {
-    every j in done..wanted.size { segments[i] != wanted[j] }
-  } by {
-    prove place_of(segments[i]) <= place_of(segments[at])
-    prove place_of(segments[at]) == place_of(wanted[done])
-    prove place_of(wanted[done]) <= place_of(wanted[j])
-    prove place_of(segments[i]) != place_of(wanted[done])
-  }
-}
-
 // Whether two lists have the same segments in the same order, with any of them reversed.
 pub spec fn differ_in_direction(a: [Segment], b: [Segment]) -> Bool {
   a.size == b.size and every i in 0..a.size {
     identical(a[i], b[i]) or (identical(a[i].start, b[i].end) and identical(a[i].end, b[i].start))
   }
-}
-
-// Reversing some segments and then shuffling them leaves the standard form as it was.
-pub proof fn form_is_standard(original: [Segment], turned: [Segment], shuffled: [Segment]) {
-  require differ_in_direction(original, turned), is_permutation(turned, shuffled)
-
-  claim identical(Outline(original).segments, Outline(shuffled).segments)
-
-  a = sorted_entries(original).map(entry => entry.key)
-  b = sorted_entries(shuffled).map(entry => entry.key)
-  prove identical(original.map(key_of), turned.map(key_of))
-  permutation_map(turned, shuffled, key_of)
-  permutation_sorted(a, b, comes_before)
 }

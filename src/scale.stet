@@ -1,6 +1,8 @@
 // Brings coordinates of any size to between -1 and 1, where squares can't overflow and rounding
 // errors have a known size. The factor is a power of two, so scaling is exact short of underflow.
 
+part lemmas/scale
+
 import ./bounds { Bounds }
 import ./geometry { Point, Segment, all_fit, ends_fit, noise }
 import ./outline { is_copy }
@@ -61,24 +63,6 @@ fn power_of_two(exponent: Exponent) -> F64 { F64.from_bits(u64(exponent + 1023) 
 
 spec fn largest_float_with(exponent: Exponent) -> F64 {
   F64.from_bits((u64(exponent + 1024) << 52) - 1)
-}
-
-// The worst cases among the sizes that share an exponent.
-proof fn limits_hold(exponent: Exponent) {
-  claim largest_float_with(exponent) / power_of_two(exponent) <= 2.0
-  claim 0.0 < margin * 2.0 * power_of_two(exponent) <= 1.2e-13 * power_of_two(exponent)
-}
-
-proof fn division_keeps_order(number: F64, top: F64, unit: F64) {
-  require number.abs() <= top, 0.0 < unit, unit.is_finite(), top / unit <= 2.0
-  claim (number / unit * 0.5).abs() <= 1.0
-
-  prove (number / unit).abs() <= top / unit
-  prove (number / unit).abs() <= 2.0
-}
-
-proof fn product_keeps_order(a: F64, b: F64) {
-  claim if a <= b { 1.2e-13 * a <= 1.2e-13 * b }
 }
 
 fn largest_coordinate(segments: [Segment]) -> F64 {
@@ -147,13 +131,6 @@ pub fn Scale.bounds_around(self, distance: F64) -> Bounds {
   }
 }
 
-pub proof fn Scale.restoring_keeps_order(self, a: F64, b: F64) {
-  claim if a <= b { @restore_length(a) <= @restore_length(b) }
-  claim @restore_length(0.0) == 0.0
-
-  prove if a <= b { a * 2.0 <= b * 2.0 }
-}
-
 // The bounds leave the room that a search needs on each side of the distance that it found.
 pub spec fn Scale.brackets(self, bounds: Bounds, distance: F64) -> Bool {
   (bounds.lower == 0.0 or bounds.lower <= @restore_length(distance - noise))
@@ -172,88 +149,4 @@ pub spec fn Scale.is_along(self, segment: Segment, fraction: F64, point: Point) 
 
 spec fn Scale.is_about(self, length: F64, scaled: F64) -> Bool {
   @restore_length(scaled - noise) <= length <= @restore_length(scaled + noise)
-}
-
-// A point of a scaled copy is restored to its place on the original.
-pub proof fn Scale.point_is_along(
-  self,
-  segment: Segment,
-  original: Segment,
-  is_turned: Bool,
-  fraction: F64,
-) {
-  require is_copy(segment, original, is_turned),
-    ends_fit(@apply(segment), 1.0),
-    0.0 <= fraction <= 1.0
-  claim @is_along(
-    original,
-    if is_turned { 1.0 - fraction } else { fraction },
-    @restore(@apply(segment).point_at(fraction)),
-  )
-
-  (start, end) = if is_turned {
-    (original.end, original.start)
-  } else {
-    (original.start, original.end)
-  }
-
-  @coordinate_is_along(segment.start.x, segment.end.x, start.x, end.x, fraction)
-  @coordinate_is_along(segment.start.y, segment.end.y, start.y, end.y, fraction)
-  cases is_turned, fraction <= 0.5
-}
-
-proof fn Scale.coordinate_is_along(
-  self,
-  start: F64,
-  end: F64,
-  given_start: F64,
-  given_end: F64,
-  fraction: F64,
-) {
-  spec a = @apply_to_length(start)
-  spec b = @apply_to_length(end)
-  spec from = @apply_to_length(given_start)
-  spec to = @apply_to_length(given_end)
-  spec found = if fraction <= 0.5 { a + (b - a) * fraction } else { b - (b - a) * (1.0 - fraction) }
-
-  require start == given_start,
-    end == given_end,
-    a.abs() <= 1.0,
-    b.abs() <= 1.0,
-    0.0 <= fraction <= 1.0
-
-  claim @is_about(@restore_length(found), from + (to - from) * fraction)
-  claim @is_about(@restore_length(found), to + (from - to) * (1.0 - fraction))
-
-  @scaling_keeps_equals(start, given_start)
-  @scaling_keeps_equals(end, given_end)
-  mixes_agree(a, b, from, to, fraction)
-  @restoring_keeps_it_about(found, from + (to - from) * fraction)
-  @restoring_keeps_it_about(found, to + (from - to) * (1.0 - fraction))
-}
-
-proof fn Scale.scaling_keeps_equals(self, a: F64, b: F64) {
-  require a == b
-  claim @apply_to_length(a) == @apply_to_length(b)
-
-  prove a / @unit() <= b / @unit() and b / @unit() <= a / @unit()
-}
-
-proof fn mixes_agree(a: F64, b: F64, from: F64, to: F64, fraction: F64) {
-  spec found = if fraction <= 0.5 { a + (b - a) * fraction } else { b - (b - a) * (1.0 - fraction) }
-  spec forward = from + (to - from) * fraction
-  spec backward = to + (from - to) * (1.0 - fraction)
-
-  require a == from, b == to, a.abs() <= 1.0, b.abs() <= 1.0, 0.0 <= fraction <= 1.0
-
-  claim forward - noise <= found <= forward + noise
-  claim backward - noise <= found <= backward + noise
-}
-
-proof fn Scale.restoring_keeps_it_about(self, found: F64, scaled: F64) {
-  require scaled - noise <= found <= scaled + noise
-  claim @is_about(@restore_length(found), scaled)
-
-  @restoring_keeps_order(scaled - noise, found)
-  @restoring_keeps_order(found, scaled + noise)
 }

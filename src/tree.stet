@@ -3,6 +3,8 @@
 // Each node is a capsule: a spine, and a radius that holds all of the node's segments. A capsule
 // hugs a slanted or gently curved outline, where an upright box would be mostly empty.
 
+part lemmas/tree
+
 import sorted
 import ./geometry { Point, Segment, all_fit, closest_approach, distance, ends_fit, fits }
 
@@ -373,45 +375,5 @@ spec fn is_linked(nodes: [Node], node: Int) -> Bool {
       and nodes[left].to == nodes[right].from
       and nodes[right].to == nodes[node].to
       and nodes[left].to - nodes[left].from == (nodes[node].to - nodes[node].from) / 2
-  }
-}
-
-proof fn lower_limit_holds(segment: Segment, point: Point, high: F64, low: F64) {
-  about is_no_nearer(segment, point, high), is_no_nearer(segment, point, low)
-  claim if is_no_nearer(segment, point, high) and low <= high { is_no_nearer(segment, point, low) }
-
-  unfold is_no_nearer(segment, point, high)
-  unfold is_no_nearer(segment, point, low)
-}
-
-proof fn skipping_is_safe(tree: Tree, node: Int, point: Point, nearest: Neighbor) {
-  require 0 <= node < tree.nodes.size, fits(point, 4.0), nearest.distance >= 0.0
-  claim if not could_beat(tree.clearance(node, point), nearest) {
-    every edge in tree.nodes[node].from..tree.nodes[node].to {
-      is_no_nearer(tree.edges[edge].segment, point, nearest.distance)
-    }
-  }
-
-  prove encloses(tree.nodes[node], tree.edges, 0)
-  prove tree.nodes[node].capsule.holds(tree.edges[tree.nodes[node].from].segment)
-  prove tree.clearance(node, point) == tree.clearance(node, point)
-}
-
-proof fn halves_are_permuted(a: [Edge], b: [Edge], half: Int) {
-  require 0 <= half <= a.size, a.size == b.size
-  require is_permutation(a[..half], b[..half]), is_permutation(a[half..], b[half..])
-  claim is_permutation(a, b)
-
-  prove identical(a, a[..half] + a[half..]) and identical(b, b[..half] + b[half..])
-}
-
-proof fn part_is_enclosed(node: Node, edges: [Edge], from: Int, to: Int, offset: Int) {
-  require 0 <= from <= to <= edges.size, encloses(node, edges[from..to], offset + from)
-  claim encloses(node, edges, offset)
-
-  prove every i in node.from - offset..node.to - offset {
-    node.capsule.holds(edges[i].segment)
-  } by {
-    prove node.capsule.holds(edges[from..to][i - from].segment)
   }
 }
