@@ -194,6 +194,7 @@ fn validate(side: Side, segments: [Segment]) fails InvalidInput {
 fn is_finite(point: Point) -> Bool { point.x.is_finite() and point.y.is_finite() }
 
 fn Comparison.measurement(self) -> Measurement {
+  claim (result.worst.bounds.upper == 0.0) == @scene.is_exact_match
   claim @is_worst_gap(:first, result.from_first) and @is_worst_gap(:second, result.from_second)
 
   from_first = @gap(:first, @scene.farthest(:first))

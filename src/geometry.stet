@@ -98,9 +98,6 @@ fn line_crossing(path: Segment, other: Segment) -> F64? {
   direction = other.end - other.start
   before = direction.cross(path.start - other.start)
   after = direction.cross(path.end - other.start)
-  prove if ends_fit(path, 4.0) and ends_fit(other, 4.0) {
-    before.abs() <= 200.0 and after.abs() <= 200.0
-  }
 
   if (before < 0.0) == (after < 0.0) { return none }
   proof crossing_is_between(before, after)

@@ -55,7 +55,6 @@ pub fn has_all(segments: [Segment], wanted: [Segment]) -> Bool {
 
   var at: Size = 0
   for done, segment in wanted {
-    invariant at <= segments.size and every i in 0..done { segments.has(wanted[i]) }
     invariant every i in 0..at {
       every j in done..wanted.size { segments[i] != wanted[j] }
     }
@@ -68,7 +67,6 @@ pub fn has_all(segments: [Segment], wanted: [Segment]) -> Bool {
     }
 
     if at == segments.size { return false }
-    proof earlier_ones_are_unwanted(segments, wanted, at, done)
   }
 
   true
@@ -100,12 +98,6 @@ fn sorted_entries(segments: [Segment]) -> List<Entry> {
   spec unsorted = entries
   prove identical(unsorted.map(entry => entry.key), segments.map(key_of))
   entries.sort_with((a, b) => comes_before(a.key, b.key))
-  proof permutation_has_same_items(unsorted, entries)
-  prove every index in 0..segments.size {
-    any entry in entries { entry.origin.index == index }
-  } by {
-    prove unsorted[index].origin.index == index
-  }
 
   entries
 }

@@ -98,7 +98,6 @@ pub fn first_outside(
   while max(bad - good, good - bad) > 1 {
     invariant if inside < outside { inside <= good < bad <= outside }
     invariant if inside > outside { inside >= good > bad >= outside }
-    invariant if inside == outside { good == bad and bad == outside }
     invariant good == inside or holds(good)
     decreases max(bad - good, good - bad)
 

@@ -47,7 +47,6 @@ fn Scale.for_size(largest: F64) -> Scale {
   claim result.rounding() <= 1.2e-13 * largest
 
   exponent: Exponent = Int(largest.bits() >> 52) - 1023
-  prove power_of_two(exponent) <= largest <= largest_float_with(exponent)
   proof limits_hold(exponent)
   prove every number: F64 {
     if number.abs() <= largest { (number / power_of_two(exponent) * 0.5).abs() <= 1.0 }

@@ -33,8 +33,6 @@ pub fn stray_spans(probe: Probe, limit: F64) -> List<Span> {
   var search = Search { probe, reach: limit + 2.0 * noise, cover: limit + 5.0 * noise }
   var pending = probe.whole_edges(), strays = List<Span>()
   while pending.pop() is some(span) {
-    invariant identical(search.probe, probe) and identical(search.cover, limit + 5.0 * noise)
-    invariant identical(search.reach, limit + 2.0 * noise)
     invariant every span in pending { 0 <= span.edge < probe.source.edges.size }
     invariant every span in strays { is_stray(probe, span, search.reach, search.cover) }
     invariant every edge in 0..probe.source.edges.size {

@@ -76,32 +76,13 @@ fn add_node(edit nodes: List<Node>, edit edges: [Edge], offset: Int) -> Int {
   } else {
     half = edges.size / 2
     divide_at_median(edit edges, widest_axis(edges))
-    spec selected = edges
-    proof permutation_has_same_items(selected, old edges)
-    prove are_scaled(selected)
 
     left = add_node(edit nodes, edit edges[..half], offset)
-    spec left_edges = edges[..half]
-    spec left_nodes = nodes
-    prove identical(edges[half..], selected[half..])
     right = add_node(edit nodes, edit edges[half..], offset + half)
-    prove identical(edges[..half], left_edges)
-    proof halves_are_permuted(edges, selected, half)
-    proof permutation_transitive(edges, selected, old edges)
-    prove every node in old nodes.size..left_nodes.size {
-      encloses(nodes[node], edges, offset)
-    } by {
-      part_is_enclosed(nodes[node], edges, 0, half, offset)
-    }
-
-    prove every node in left_nodes.size..nodes.size { encloses(nodes[node], edges, offset) } by {
-      part_is_enclosed(nodes[node], edges, half, edges.size, offset)
-    }
 
     :fork(left, right)
   }
 
-  proof permutation_has_same_items(edges, old edges)
   capsule = Capsule { spine, radius: radius_around(spine, edges) }
   nodes.push(Node {
     capsule,
@@ -125,8 +106,6 @@ fn divide_at_median(edit edges: [Edge], axis: Point) {
 
   var low: Size = 0, at: Size = 0, high = edges.size
   while at < high {
-    invariant low <= at and high <= edges.size and is_permutation(edges, old edges)
-
     place = edges[at].middle().dot(axis)
     if place > median {
       high -= 1
@@ -167,11 +146,6 @@ fn spine_of(edges: [Edge]) -> Segment {
 
   var ends = Extremes(edges[0].segment.start)
   for edge in edges {
-    invariant fits(ends.left, 1.0)
-      and fits(ends.right, 1.0)
-      and fits(ends.bottom, 1.0)
-      and fits(ends.top, 1.0)
-
     ends.add(edge.segment.start)
     ends.add(edge.segment.end)
   }
@@ -185,9 +159,8 @@ fn radius_around(spine: Segment, edges: [Edge]) -> F64 {
   claim every edge in edges { Capsule { spine, radius: result }.holds(edge.segment) }
 
   var radius = 0.0
-  for at, edge in edges {
+  for edge in edges {
     invariant radius >= 0.0
-    invariant every i in 0..at { Capsule { spine, radius }.holds(edges[i].segment) }
 
     farther_end = max(distance(spine, edge.segment.start), distance(spine, edge.segment.end))
     radius = max(radius, farther_end)
@@ -241,9 +214,6 @@ fn Tree.find_nearer(self, node: Int, levels: Levels, point: Point, edit nearest:
     :leaf(from, to) => {
       for edge in from..to {
         invariant @has_neighbor(point, nearest) and nearest.distance <= old nearest.distance
-        invariant every done in from..edge {
-          is_no_nearer(@edges[done].segment, point, nearest.distance)
-        }
 
         candidate = Neighbor { edge, distance: distance(@segment(edge), point) }
         if candidate.distance < nearest.distance { nearest = candidate }

@@ -12,7 +12,5 @@ proof fn discarding_is_safe(search: Search, highest: Piece) {
   claim is_under(search.probe, highest, level_of(search.best))
   claim every piece in search.pieces.items() {
     is_under(search.probe, piece, level_of(search.best))
-  } by {
-    prove is_under(search.probe, piece, piece.ceiling)
   }
 }

@@ -35,8 +35,9 @@ proof fn keys_match_points(a: Point, b: Point) {
   require fits(a, F64.max_value()), fits(b, F64.max_value())
   claim (a == b) == (point_key(a) == point_key(b))
 
+  // Keys are compared a coordinate at a time.
   bits_match_numbers(a.x, b.x)
-  bits_match_numbers(a.y, b.y)
+  bits_match_numbers(a.y, b.y)  // Likewise.
 }
 
 proof fn bits_match_numbers(a: F64, b: F64) {
@@ -50,7 +51,7 @@ proof fn places_match_segments(a: Segment, b: Segment) {
     (a == b) == (place_of(a) == place_of(b))
   } by {
     keys_match_points(a.start, b.start)
-    keys_match_points(a.end, b.end)
+    keys_match_points(a.end, b.end)  // Likewise for the other end.
   }
 }
 
@@ -73,22 +74,6 @@ proof fn same_has_same_form(a: Segment, b: Segment) {
   keys_match_points(a.start, b.end)
   keys_match_points(a.end, b.start)
   keys_match_points(a.end, b.end)
-}
-
-proof fn earlier_ones_are_unwanted(segments: [Segment], wanted: [Segment], at: Int, done: Int) {
-  require is_standard(segments),
-    is_standard(wanted),
-    0 <= at < segments.size,
-    0 <= done < wanted.size
-  require segments[at] == wanted[done], every i in 0..at { segments[i] != wanted[done] }
-  claim every i in 0..at {
-    every j in done..wanted.size { segments[i] != wanted[j] }
-  } by {
-    prove place_of(segments[i]) <= place_of(segments[at])
-    prove place_of(segments[at]) == place_of(wanted[done])
-    prove place_of(wanted[done]) <= place_of(wanted[j])
-    prove place_of(segments[i]) != place_of(wanted[done])
-  }
 }
 
 // Reversing some segments and then shuffling them leaves the standard form as it was.

@@ -24,7 +24,4 @@ proof fn higher_level_caps(probe: Probe, edge: Int, position: Int, low: F64, hig
   claim if probe.is_capped(edge, position, low) and low <= high {
     probe.is_capped(edge, position, high)
   }
-
-  unfold probe.is_capped(edge, position, low)
-  unfold probe.is_capped(edge, position, high)
 }

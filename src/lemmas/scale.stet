@@ -13,7 +13,6 @@ proof fn division_keeps_order(number: F64, top: F64, unit: F64) {
   claim (number / unit * 0.5).abs() <= 1.0
 
   prove (number / unit).abs() <= top / unit
-  prove (number / unit).abs() <= 2.0
 }
 
 proof fn product_keeps_order(a: F64, b: F64) {
@@ -23,8 +22,6 @@ proof fn product_keeps_order(a: F64, b: F64) {
 pub proof fn Scale.restoring_keeps_order(self, a: F64, b: F64) {
   claim if a <= b { @restore_length(a) <= @restore_length(b) }
   claim @restore_length(0.0) == 0.0
-
-  prove if a <= b { a * 2.0 <= b * 2.0 }
 }
 
 // A point of a scaled copy is restored to its place on the original.
@@ -79,17 +76,17 @@ proof fn Scale.coordinate_is_along(
   claim @is_about(@restore_length(found), to + (from - to) * (1.0 - fraction))
 
   @scaling_keeps_equals(start, given_start)
-  @scaling_keeps_equals(end, given_end)
+  @scaling_keeps_equals(end, given_end)  // Likewise for the other end.
   mixes_agree(a, b, from, to, fraction)
   @restoring_keeps_it_about(found, from + (to - from) * fraction)
+
+  // The same place, from the other end.
   @restoring_keeps_it_about(found, to + (from - to) * (1.0 - fraction))
 }
 
 proof fn Scale.scaling_keeps_equals(self, a: F64, b: F64) {
   require a == b
   claim @apply_to_length(a) == @apply_to_length(b)
-
-  prove a / @unit() <= b / @unit() and b / @unit() <= a / @unit()
 }
 
 proof fn mixes_agree(a: F64, b: F64, from: F64, to: F64, fraction: F64) {

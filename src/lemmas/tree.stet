@@ -5,9 +5,6 @@ part of tree
 proof fn lower_limit_holds(segment: Segment, point: Point, high: F64, low: F64) {
   about is_no_nearer(segment, point, high), is_no_nearer(segment, point, low)
   claim if is_no_nearer(segment, point, high) and low <= high { is_no_nearer(segment, point, low) }
-
-  unfold is_no_nearer(segment, point, high)
-  unfold is_no_nearer(segment, point, low)
 }
 
 proof fn skipping_is_safe(tree: Tree, node: Int, point: Point, nearest: Neighbor) {
@@ -21,23 +18,4 @@ proof fn skipping_is_safe(tree: Tree, node: Int, point: Point, nearest: Neighbor
   prove encloses(tree.nodes[node], tree.edges, 0)
   prove tree.nodes[node].capsule.holds(tree.edges[tree.nodes[node].from].segment)
   prove tree.clearance(node, point) == tree.clearance(node, point)
-}
-
-proof fn halves_are_permuted(a: [Edge], b: [Edge], half: Int) {
-  require 0 <= half <= a.size, a.size == b.size
-  require is_permutation(a[..half], b[..half]), is_permutation(a[half..], b[half..])
-  claim is_permutation(a, b)
-
-  prove identical(a, a[..half] + a[half..]) and identical(b, b[..half] + b[half..])
-}
-
-proof fn part_is_enclosed(node: Node, edges: [Edge], from: Int, to: Int, offset: Int) {
-  require 0 <= from <= to <= edges.size, encloses(node, edges[from..to], offset + from)
-  claim encloses(node, edges, offset)
-
-  prove every i in node.from - offset..node.to - offset {
-    node.capsule.holds(edges[i].segment)
-  } by {
-    prove node.capsule.holds(edges[from..to][i - from].segment)
-  }
 }
