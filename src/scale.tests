@@ -1,4 +1,4 @@
-import ../tests/shapes { dot }
+import ../tests/shapes { dot, line }
 
 test "a coordinate of any size is scaled to under 1, and comes back unchanged" {
   x = each(0.0, 5e-324, 1e-200, 1.0, -12345.678, F64.max_value())
@@ -6,6 +6,17 @@ test "a coordinate of any size is scaled to under 1, and comes back unchanged" {
   scaled = scale.apply(dot(x, 0.0)).start
   expect scaled.x.abs() < 1.0 and scale.restore(scaled).x == x
   expect 0.0 < scale.rounding() <= max(1.2e-13 * x.abs(), 3e-321)
+}
+
+// The proofs use both directions without showing that one undoes the other.
+test "restoring undoes scaling, at every exponent" {
+  for exponent in -1074..=1023 {
+    size = (2.0 - F64.epsilon() * 2.0).ldexp(exponent)
+    segment = line(size, -size / 3.0, size * 1e-9, -size * 1e-300)
+    scale = Scale([segment], [dot(0.0, 0.0)])
+    Segment { start, end } = scale.apply(segment)
+    expect Segment { start: scale.restore(start), end: scale.restore(end) } == segment
+  }
 }
 
 test "a distance that no float can hold still has true bounds" {
