@@ -78,16 +78,47 @@ million stretches, and take 13 seconds.
 
 ## What's proved, and what's tested
 
-These are proved for every call that returns:
+These are proved for every call of `measure` and `check`:
+- It ends, and doesn't panic, given enough memory. `stet add` still warns of two loops, because it
+  doesn't run the proofs that show that they end. `stet prove deps` does.
+- Exactly the inputs that are listed above are refused, with the first fault that they have.
 - Reordering or reversing the segments of either outline changes neither the verdict nor any bit of
-  the worst gap's bounds (proved.stet).
+  the bounds, the witness points or `rounding` (proved.stet).
 - A check passes exactly when the upper bound is within the tolerance, and fails exactly when the
-  lower bound is beyond it. Only a failed check lists stretches.
-- Both ends of a stretch name the same segment, and it's one that the caller gave.
-- Exactly the inputs that are listed above are refused.
+  lower bound is beyond it. Its measurement is the one that `measure` returns.
+- `worst` is one of the two one-way gaps, and neither has a higher upper bound. It's `from_first` if
+  they have the same bounds.
+- The worst gap's upper bound is 0 exactly when both outlines list the same segments.
+- `rounding` is at most 1.2e-13 of the largest coordinate's size, or of 2.2e-308 if that's more.
+- A check lists stretches exactly when it fails. If its search found none, it would list the worst
+  point alone. That the search always finds one is only tested.
+- A stretch's two ends and its worst point name the same segment, and are in order along it. They
+  and all witnesses are at their stated fractions of the segments that they name. That's worked out
+  on coordinates that are scaled to between -1 and 1, to within an eighth of `rounding`.
 
-The geometry is only tested: that the true distance is between the bounds, that the bounds are
-tight, that witnesses and stretches lie on the segments that they name, and that the stretches are
-what strays. The judge is a model in exact arithmetic (tests/exact.tests), on random outlines with
-ties, slivers, and huge and tiny coordinates. The allowance for rounding is worked out by hand, in
-the comments in src/. Indexes are checked at run time, and that a call always ends is only tested.
+**That the true distance is between the bounds is proved only in part.** The proofs show that the
+searches discard nothing without a reason, going by distances as the package computes them. They
+cover each of 2^53 + 1 evenly spaced places on every segment.
+- **No discarded piece holds the answer.** Unless the outlines match exactly, each place lies
+  between two places whose distances to one and the same segment of the other outline are at most a
+  quarter of `rounding` above the distance found. The bounds leave room for that.
+- **No skipped node holds a nearer segment.** The index has every segment. In a lookup, each one is
+  either measured, or has both ends in a capsule that's no nearer than the answer, give or take
+  1/128 of `rounding`.
+- **The search for stretches drops nothing that strays.** Each place is in a span that it finds, or
+  between two places that are within the tolerance of one segment, give or take 5/8 of `rounding`.
+  A span that it finds is beyond the tolerance from every segment, or from a capsule around it,
+  unless two computed distances for one place differ by 3/8 of `rounding`.
+
+The step from there to true distances isn't proved. It takes two facts of geometry (the distance to
+a segment is convex, and the triangle inequality), and error bounds for the distances in
+src/geometry.stet, which are worked out by hand in its comments and tested.
+
+These are only tested:
+- The whole promise, in true distances: that the distance is between the bounds, that the bounds are
+  tight, that the witnesses are that far apart, and that the stretches are what strays. The judge is
+  a model in exact arithmetic (tests/exact.tests), on random outlines with ties, slivers, and huge
+  and tiny coordinates.
+- That each span that's found becomes a stretch, and that the stretches are listed in order.
+- That scaling back undoes scaling.
+- What `polyline` and `polygon` return, and the speed.
