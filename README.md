@@ -83,7 +83,7 @@ These are proved for every call of `measure` and `check`:
   doesn't run the proofs that show that they end. `stet prove deps` does.
 - Exactly the inputs that are listed above are refused, with the first fault that they have.
 - Reordering or reversing the segments of either outline changes neither the verdict nor any bit of
-  the bounds, the witness points or `rounding` (proved.stet).
+  the measurement's bounds, witness points or `rounding` (proved.stet).
 - A check passes exactly when the upper bound is within the tolerance, and fails exactly when the
   lower bound is beyond it. Its measurement is the one that `measure` returns.
 - `worst` is one of the two one-way gaps, and neither has a higher upper bound. It's `from_first` if
@@ -102,9 +102,9 @@ cover each of 2^53 + 1 evenly spaced places on every segment.
 - **No discarded piece holds the answer.** Unless the outlines match exactly, each place lies
   between two places whose distances to one and the same segment of the other outline are at most a
   quarter of `rounding` above the distance found. The bounds leave room for that.
-- **No skipped node holds a nearer segment.** The index has every segment. In a lookup, each one is
-  either measured, or has both ends in a capsule that's no nearer than the answer, give or take
-  1/128 of `rounding`.
+- **No skipped node holds a nearer segment.** The index has every segment. Give or take 1/128 of
+  `rounding`, a lookup's answer is 0, or each segment is no nearer than that answer, or has both
+  ends in a capsule that's no nearer.
 - **The search for stretches drops nothing that strays.** Each place is in a span that it finds, or
   between two places that are within the tolerance of one segment, give or take 5/8 of `rounding`.
   A span that it finds is beyond the tolerance from every segment, or from a capsule around it,
@@ -119,6 +119,7 @@ These are only tested:
   tight, that the witnesses are that far apart, and that the stretches are what strays. The judge is
   a model in exact arithmetic (tests/exact.tests), on random outlines with ties, slivers, and huge
   and tiny coordinates.
-- That each span that's found becomes a stretch, and that the stretches are listed in order.
+- That the search for stretches is given the right outlines and tolerance, that each span it finds
+  becomes a stretch, and that the stretches are listed in order.
 - That scaling back undoes scaling.
 - What `polyline` and `polygon` return, and the speed.
