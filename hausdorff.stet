@@ -360,3 +360,35 @@ spec fn names_its_segment(
     and is_on_its_segment(end, first, second, scale)
     and has_witnesses(gap, start.side, first, second, scale)
 }
+
+// They differ at most in the indexes and fractions that name the witnesses.
+internal spec fn are_alike(a: Measurement, b: Measurement) -> Bool {
+  is_same_gap(a.worst, b.worst)
+    and is_same_gap(a.from_first, b.from_first)
+    and is_same_gap(a.from_second, b.from_second)
+    and identical(a.rounding, b.rounding)
+}
+
+spec fn is_same_gap(a: Gap, b: Gap) -> Bool {
+  identical(a.bounds, b.bounds)
+    and identical(a.farthest.point, b.farthest.point)
+    and identical(a.nearest.point, b.nearest.point)
+}
+
+// The laws in proved.stet rest on this: a measurement depends only on the standard forms.
+internal proof fn only_the_form_counts(a: [Segment], b: [Segment], c: [Segment], d: [Segment]) {
+  require identical(Outline(a).segments, Outline(c).segments)
+  require identical(Outline(b).segments, Outline(d).segments)
+  claim if measure(a, b) returns before {
+    if measure(c, d) returns after { are_alike(before, after) }
+  }
+
+  if Comparison(a, b) succeeds and Comparison(c, d) succeeds {
+    only_the_scene_counts(Comparison(a, b), Comparison(c, d))
+  }
+}
+
+proof fn only_the_scene_counts(a: Comparison, b: Comparison) {
+  require identical(a.scene, b.scene)
+  claim are_alike(a.measurement(), b.measurement())
+}

@@ -1,6 +1,6 @@
 // Laws about more than one call. This file is only here for its proofs.
 
-import ./hausdorff { Gap, Measurement, Segment, check, measure }
+import ./hausdorff { Segment, are_alike, check, measure, only_the_form_counts }
 import ./src/outline { differ_in_direction, form_is_standard }
 
 // An outline as it was given, then with any of its segments reversed, and then in any order.
@@ -26,6 +26,7 @@ pub proof fn check_ignores_order_and_direction(
 
   form_is_standard(first.original, first.turned, first.shuffled)
   form_is_standard(second.original, second.turned, second.shuffled)
+  only_the_form_counts(first.original, second.original, first.shuffled, second.shuffled)
 }
 
 // Nor does it change what's measured.
@@ -38,18 +39,5 @@ pub proof fn measure_ignores_order_and_direction(first: Rearrangement, second: R
 
   form_is_standard(first.original, first.turned, first.shuffled)
   form_is_standard(second.original, second.turned, second.shuffled)
-}
-
-// They differ at most in the indexes and fractions that name the witnesses.
-spec fn are_alike(a: Measurement, b: Measurement) -> Bool {
-  is_same_gap(a.worst, b.worst)
-    and is_same_gap(a.from_first, b.from_first)
-    and is_same_gap(a.from_second, b.from_second)
-    and identical(a.rounding, b.rounding)
-}
-
-spec fn is_same_gap(a: Gap, b: Gap) -> Bool {
-  identical(a.bounds, b.bounds)
-    and identical(a.farthest.point, b.farthest.point)
-    and identical(a.nearest.point, b.nearest.point)
+  only_the_form_counts(first.original, second.original, first.shuffled, second.shuffled)
 }

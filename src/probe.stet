@@ -121,7 +121,7 @@ pub spec fn Probe.is_clear_for(self, point: Point, least: F64) -> Bool {
 }
 
 // A span of the source, and one edge of the target.
-pub data Cap { span: Span, target_edge: Int }
+pub spec data Cap { span: Span, target_edge: Int }
 
 // The place is in some span whose ends are both within `level` of the same edge of the target.
 // The distance to a segment is convex, so in exact arithmetic the place is within `level` too.
