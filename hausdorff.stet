@@ -228,7 +228,8 @@ fn Comparison.stretch(self, side: Side, span: Span) -> Stretch {
 }
 
 fn Comparison.gap(self, side: Side, peak: Sample) -> Gap {
-  proved require @scene.probe(side).is_sample(peak)
+  proved require 0 <= peak.edge < @scene.tree(side).edges.size, peak.nearest.distance >= 0.0
+  proved require 0 <= peak.nearest.edge < @scene.tree(side.other()).edges.size
   claim has_witnesses(result, side, @first.given, @second.given, @scene.scale)
 
   probe = @scene.probe(side)
