@@ -181,6 +181,8 @@ fn Comparison.new(first_segments: [Segment], second_segments: [Segment]) -> Comp
   second = Outline(second_segments)
   proof first.forms_compare(second)
   proof second.forms_compare(first)
+
+  // allow(slow-guard): one more pass over the segments is nothing beside indexing them.
   Comparison { scene: Scene(first.segments, second.segments), first, second }
 }
 

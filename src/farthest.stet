@@ -22,7 +22,7 @@ type Search { probe: Probe, best: Sample, pieces: Heap<Piece> }
 
 // The farthest point of the spans. No point of them is truly more than 3 * noise farther than its
 // distance says, and the point itself is truly within `noise` of that.
-pub fn farthest_point(probe: Probe, spans: [Span]) -> Sample {
+internal fn farthest_point(probe: Probe, spans: [Span]) -> Sample {
   require not spans.is_empty()
   proved require every span in spans { 0 <= span.edge < probe.source.edges.size }
   claim probe.is_sample(result) and any span in spans { span.has(result.edge, result.position) }

@@ -49,19 +49,22 @@ pub fn Outline.new(segments: [Segment]) -> Outline {
 
 // Whether every one of `wanted` is in `segments`, however often either repeats it. Both lists are
 // in the standard form, so one pass finds them all.
-pub fn has_all(segments: [Segment], wanted: [Segment]) -> Bool {
-  proved require is_standard(segments), is_standard(wanted)
-  claim result == every segment in wanted { segments.has(segment) }
+internal fn has_all(segments: [Segment], wanted: [Segment]) -> Bool {
+  claim if is_standard(segments) and is_standard(wanted) {
+    result == every segment in wanted { segments.has(segment) }
+  }
 
   var at: Size = 0
   for done, segment in wanted {
-    invariant every i in 0..at {
-      every j in done..wanted.size { segments[i] != wanted[j] }
+    invariant if is_standard(segments) and is_standard(wanted) {
+      every i in 0..at {
+        every j in done..wanted.size { segments[i] != wanted[j] }
+      }
     }
 
     spec from = at
     while at < segments.size and segments[at] != segment {
-      invariant from <= at <= segments.size and every i in 0..at { segments[i] != segment }
+      invariant from <= at <= segments.size and every i in from..at { segments[i] != segment }
 
       at += 1
     }

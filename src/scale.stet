@@ -17,7 +17,7 @@ type Exponent = Int where -1022 <= it <= 1023
 // Every coordinate is smaller than twice 2^exponent.
 pub type Scale { exponent: Exponent }
 
-pub fn Scale.new(first: [Segment], second: [Segment]) -> Scale {
+internal fn Scale.new(first: [Segment], second: [Segment]) -> Scale {
   proved require all_fit(first, F64.max_value()), all_fit(second, F64.max_value())
   claim every segment in first { ends_fit(result.apply(segment), 1.0) }
   claim every segment in second { ends_fit(result.apply(segment), 1.0) }
@@ -113,7 +113,7 @@ pub fn Scale.rounding(self) -> F64 { @restore_length(margin) }
 
 // The bounds, in the caller's units, around a scaled distance that the search found. One that's too
 // large for a float is between the largest float and infinity.
-pub fn Scale.bounds_around(self, distance: F64) -> Bounds {
+internal fn Scale.bounds_around(self, distance: F64) -> Bounds {
   proved require distance >= 0.0
   claim result.upper > 0.0
   claim @brackets(result, distance)

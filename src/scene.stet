@@ -1,4 +1,7 @@
 // Two outlines, scaled alike and indexed. A scene doesn't know how the caller listed the segments.
+//
+// A `proved require` on a `pub fn` would make every importer repeat the package's proofs. So this
+// module has plain ones, and the other modules make such functions `internal`.
 
 import ./bounds { Bounds }
 import ./farthest { farthest_point }
@@ -19,11 +22,15 @@ pub fn Side.other(self) -> Side {
 pub data Scene { scale: Scale, first: Tree, second: Tree, is_exact_match: Bool }
 
 pub fn Scene.new(first: [Segment], second: [Segment]) -> Scene {
-  proved require first.size > 0, second.size > 0
-  proved require is_standard(first), is_standard(second)
-  claim result.is_exact_match
-    == ((every segment in second { first.has(segment) })
-      and every segment in first { second.has(segment) })
+  require first.size > 0, second.size > 0
+  require first.all(segment => segment.start.is_finite() and segment.end.is_finite())
+  require second.all(segment => segment.start.is_finite() and segment.end.is_finite())
+  claim if is_standard(first) and is_standard(second) {
+    result.is_exact_match
+      == ((every segment in second { first.has(segment) })
+        and every segment in first { second.has(segment) })
+  }
+
   claim is_scaled_from(result.first, first, result.scale)
     and is_scaled_from(result.second, second, result.scale)
 
@@ -54,20 +61,20 @@ pub fn Scene.farthest(self, side: Side) -> Sample {
 }
 
 pub fn Scene.farthest_in(self, side: Side, span: Span) -> Sample {
-  proved require 0 <= span.edge < @tree(side).edges.size
+  require 0 <= span.edge < @tree(side).edges.size
 
   farthest_point(@probe(side), [span])
 }
 
 // The spans of one side that are beyond a tolerance, which is in the caller's units.
 pub fn Scene.strays(self, side: Side, tolerance: F64) -> List<Span> {
-  proved require tolerance >= 0.0
+  require tolerance >= 0.0
 
   stray_spans(@probe(side), @scale.apply_to_length(tolerance))
 }
 
 pub fn Scene.bounds(self, peak: Sample) -> Bounds {
-  proved require peak.nearest.distance >= 0.0
+  require peak.nearest.distance >= 0.0
   claim (result.upper == 0.0) == @is_exact_match
   claim @is_exact_match or @scale.brackets(result, peak.nearest.distance)
 

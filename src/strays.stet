@@ -15,7 +15,7 @@ type Search { probe: Probe, reach: F64, cover: F64, hint: Int = 0 }
 
 // The stray spans, in no particular order. Every point in them is truly beyond the limit, and no
 // point outside them is more than 6 * noise beyond it.
-pub fn stray_spans(probe: Probe, limit: F64) -> List<Span> {
+internal fn stray_spans(probe: Probe, limit: F64) -> List<Span> {
   proved require limit >= 0.0
   claim every span in result {
     is_stray(probe, span, limit + 2.0 * noise, limit + 5.0 * noise)

@@ -43,7 +43,7 @@ type Contents = leaf(Int, Int) | fork(Int, Int)
 // One of the tree's edges, and its distance from some point.
 pub data Neighbor { edge: Int, distance: F64 }
 
-pub fn Tree.new(segments: [Segment]) -> Tree {
+internal fn Tree.new(segments: [Segment]) -> Tree {
   require not segments.is_empty()
   proved require all_fit(segments, 1.0)
   claim result.edges.size == segments.size
@@ -179,7 +179,7 @@ fn widest_axis(edges: [Edge]) -> Point {
 }
 
 pub fn Tree.segment(self, edge: Int) -> Segment {
-  proved require 0 <= edge < @edges.size
+  require 0 <= edge < @edges.size
 
   @edges[edge].segment
 }
@@ -188,7 +188,7 @@ pub fn Tree.segment(self, edge: Int) -> Segment {
 //
 // The distance is at most 60u more than the true least one: 39u for a spine, 13u for its radius,
 // 4u for a tie and 4u to add those up.
-pub fn Tree.nearest(self, point: Point, hint: Int) -> Neighbor {
+internal fn Tree.nearest(self, point: Point, hint: Int) -> Neighbor {
   proved require 0 <= hint < @edges.size, fits(point, 4.0)
   claim @has_neighbor(point, result)
   claim result.distance <= distance(@segment(hint), point)
@@ -246,7 +246,7 @@ pub data Contact { edge: Int, fraction: F64 }
 
 // Any edge that a path comes within `reach` of. If there's none, all of the path is truly more than
 // reach - 2 * noise from every edge.
-pub fn Tree.contact(self, path: Segment, reach: F64) -> Contact? {
+internal fn Tree.contact(self, path: Segment, reach: F64) -> Contact? {
   proved require ends_fit(path, 4.0)
   claim if result is some(contact) { @has_contact(path, reach, contact) }
   claim if result is none and reach >= 0.0 {
