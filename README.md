@@ -80,7 +80,8 @@ million stretches, and take 13 seconds.
 
 These are proved for every call of `measure` and `check`:
 - It ends, and doesn't panic, given enough memory. `stet add` still warns of two loops, because it
-  doesn't run the proofs that show that they end. `stet prove deps` does.
+  doesn't run the proofs that show that they end. `stet prove deps` does. A program that itself
+  says `must not panic` or `must terminate` can't reuse these proofs yet.
 - Exactly the inputs that are listed above are refused, with the first fault that they have.
 - Reordering or reversing the segments of either outline changes neither the verdict nor any bit of
   the measurement's bounds, witness points or `rounding` (proved.stet).

@@ -117,6 +117,7 @@ fn Search.visit(edit self, edge: Int, position: Position, hint: Int) -> Sample {
 
   sample = @probe.sample(edge, position, hint)
   if sample.nearest.distance > @best.nearest.distance { @best = sample }
+  proof level_rises(old @best, @best)  // An importer's proof needs this step.
   proof level_is_higher(@best)
   proof span_is_capped(
     @probe,

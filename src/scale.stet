@@ -120,7 +120,7 @@ internal fn Scale.bounds_around(self, distance: F64) -> Bounds {
 
   proof @restoring_keeps_order(distance - margin, distance + margin)
   proof @restoring_keeps_order(margin, distance + margin)
-  proof limits_hold(@exponent)
+  proof rounding_is_positive(@exponent)
   prove distance - margin <= distance - noise and distance + 3.0 * noise <= distance + margin
   proof @restoring_keeps_order(distance - margin, distance - noise)
   proof @restoring_keeps_order(distance + 3.0 * noise, distance + margin)

@@ -5,7 +5,20 @@ part of scale
 // The worst cases among the sizes that share an exponent.
 proof fn limits_hold(exponent: Exponent) {
   claim largest_float_with(exponent) / power_of_two(exponent) <= 2.0
-  claim 0.0 < margin * 2.0 * power_of_two(exponent) <= 1.2e-13 * power_of_two(exponent)
+  claim margin * 2.0 * power_of_two(exponent) <= 1.2e-13 * power_of_two(exponent)
+}
+
+proof fn rounding_is_positive(exponent: Exponent) {
+  claim margin * 2.0 * power_of_two(exponent) > 0.0
+
+  // The least unit is the worst case.
+  prove power_of_two(exponent) >= F64.smallest_normal()
+
+  margin_keeps_order(F64.smallest_normal(), power_of_two(exponent))
+}
+
+proof fn margin_keeps_order(a: F64, b: F64) {
+  claim if a <= b { margin * 2.0 * a <= margin * 2.0 * b }
 }
 
 proof fn division_keeps_order(number: F64, top: F64, unit: F64) {
