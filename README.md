@@ -71,10 +71,10 @@ than `rounding` beyond it. A departure that runs over several segments has a str
 
 ## Speed
 
-On one core, checking 100,000 segments a side takes about a second, and a million take up to 16
+On one core, checking 100,000 segments a side takes up to 2 seconds, and a million take up to 35
 seconds and 700 MB (test/large.stet). The slow case is long edges that each pass a great many
 others at nearly the worst distance. 1,000 horizontal lines against 1,000 vertical ones have two
-million stretches, and take 13 seconds.
+million stretches, and take 13 seconds or more.
 
 ## What's proved, and what's tested
 
