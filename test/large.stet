@@ -1,4 +1,4 @@
-// Checks large and awkward outlines whose answers are known, and prints how long each takes. An
+// Checks large and awkward outlines whose answers are known, and that none takes too long. An
 // argument sets the number of segments.
 import hausdorff { Point, Segment, polygon, polyline }
 import math { pi, tau }
@@ -14,6 +14,10 @@ data Case {
 }
 
 data WrongAnswer { name: Text, bounds: hausdorff.Bounds, stretches: Int }
+data TooSlow { name: Text, time: Duration }
+
+// About ten times what the slowest case takes, so a slow machine passes and quadratic work doesn't.
+const time_for_each_segment = 300us
 
 fn circle(count: Size, radius: F64, phase: F64 = 0.0) -> List<Segment> {
   polygon(List.filled_by(count, i => {
@@ -111,26 +115,71 @@ fn repeated_segment(count: Size) -> Case {
   }
 }
 
-fn run(case: Case) {
+// A recording, in seconds and 16-bit levels, against a copy with one peak raised. Its strokes are
+// far longer than they are apart.
+fn waveform(count: Size) -> Case {
+  var rng = random.new(1)
+  var samples = List.filled_by(count + 1, i => {
+    Point { x: F64(i) / 44_100.0, y: 30_000.0 * (F64(i) * 0.06).sin() * rng.float() }
+  })
+
+  samples[count / 3].y = 32_000.0
+  original = polyline(samples)
+  samples[count / 3].y += 5.0
+  Case {
+    name: "waveform",
+    first: original,
+    second: polyline(samples),
+    tolerance: 1.0,
+    distance: 5.0,
+    stretches: 2,
+  }
+}
+
+// Lines that all have the same middle, against a copy with one of them lengthened.
+fn diameters(count: Size) -> Case {
+  original = List.filled_by(count, i => {
+    angle = pi * F64(i) / F64(count)
+    end = Point { x: angle.cos(), y: angle.sin() } * 1e3
+    Segment { start: -end, end }
+  })
+
+  Case {
+    name: "diameters",
+    first: original,
+    second: original[1..] + [Segment { ..original[0], end: Point { x: 1005.0, y: 0.0 } }],
+    tolerance: 1.0,
+    distance: 5.0,
+    stretches: 1,
+  }
+}
+
+fn run(case: Case, time_limit: Duration) {
   start = Clock.monotonic()
   report = hausdorff.check(case.first, case.second, case.tolerance)
-  Console.print("{case.name}: {(Clock.monotonic() - start).ms()} ms")
+  time = Clock.monotonic() - start
+  Console.print("{case.name}: {time.ms()} ms")
 
   bounds = report.measurement.worst.bounds
   if not (bounds.lower <= case.distance <= bounds.upper)
       or report.stretches.size != case.stretches {
     fail WrongAnswer { name: case.name, bounds, stretches: report.stretches.size }
   }
+
+  if time > time_limit { fail TooSlow { name: case.name, time } }
 }
 
 data NotACount {}
 
 fn main() {
   count = if Env.args() is [argument] { argument.to_int() else fail NotACount {} } else { 100_000 }
-  run(resampled_circle(count))
-  run(nested_circles(count))
-  run(dashed_line(count))
-  run(hatching(count))
-  run(shaky_line(count))
-  run(repeated_segment(count))
+  time_limit = 1s + time_for_each_segment * count
+  run(resampled_circle(count), time_limit)
+  run(nested_circles(count), time_limit)
+  run(dashed_line(count), time_limit)
+  run(hatching(count), time_limit)
+  run(shaky_line(count), time_limit)
+  run(repeated_segment(count), time_limit)
+  run(waveform(count), time_limit)
+  run(diameters(count), time_limit)
 }
