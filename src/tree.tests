@@ -1,6 +1,7 @@
-import random
+import math { pi, tau }
+import random { Rng }
 import ./geometry { noise }
-import ../tests/shapes { Layout, random_point, random_segments }
+import ../tests/shapes { Layout, line, random_point, random_segments }
 
 test "the nearest edge is as near as any in a plain list" (seed: u32, layout: Layout) {
   var rng = random.new(seed)
@@ -35,4 +36,59 @@ test "edges are divided at their median, even if many tie" (seed: u32, layout: L
   divide_at_median(edit edges, Point { x: 1.0, y: 0.0 })
   places = edges.map(edge => edge.middle().x)
   expect places[..places.size / 2].all(low => places[places.size / 2..].all(high => low <= high))
+}
+
+// Drawings whose strokes hardly cross, so that an index can keep them apart.
+type Drawing = curve | wave | ragged_hatching | diameters | nested_boxes
+
+fn draw(edit rng: Rng, drawing: Drawing, count: Size) -> List<Segment> {
+  step = 1.0 / F64(count)
+  heights = List.filled_by(count + 1, _ => rng.float())
+  List.filled_by(count, i => {
+    at = F64(i) * step
+    match drawing {
+      :curve => Segment { start: heading(tau * at), end: heading(tau * (at + step)) }
+      :wave => line(at, heights[i], at + step, heights[i + 1])
+      :ragged_hatching => line(at, heights[i], at, rng.float())
+      :diameters => Segment { start: heading(pi * at), end: -heading(pi * at) }
+      :nested_boxes => {
+        corner = heading(F64(i % 4) * pi / 2.0) * F64(1 + i / 4 * 4) * step
+        Segment { start: corner, end: corner.perpendicular() }
+      }
+    }
+  })
+}
+
+fn heading(angle: F64) -> Point { Point { x: angle.cos(), y: angle.sin() } }
+
+// The same drawing with its axes in different units, and turned by any angle.
+fn distort(edit rng: Rng, segments: [Segment]) -> List<Segment> {
+  squash = 10.0.pow(-5.0 * rng.float())
+  units = if rng.chance(0.5) { Point { x: squash, y: 1.0 } } else { Point { x: 1.0, y: squash } }
+  turn = heading(if rng.chance(0.5) { tau * rng.float() } else { 0.0 }) * 0.5
+  segments.map(segment => Segment {
+    start: segment.start.times(units).rotate(turn),
+    end: segment.end.times(units).rotate(turn),
+  })
+}
+
+// How many nodes hold the point in their capsules, so that a lookup there can't skip them.
+fn Tree.nodes_around(self, node: Int, point: Point) -> Int {
+  if @clearance(node, point) > 0.0 { return 0 }
+  :fork(left, right) = @nodes[node].contents else return 1
+  1 + @nodes_around(left, point) + @nodes_around(right, point)
+}
+
+test "a lookup has only a few nodes to open on each level" (seed: u32) {
+  var rng = random.new(seed)
+  levels = 11
+  var segments = distort(edit rng, draw(edit rng, each(Drawing.all), leaf_size << (levels - 1)))
+  rng.shuffle(edit segments)
+  tree = Tree(segments)
+  counts = List.filled_by(101, _ => {
+    tree.nodes_around(tree.nodes.size - 1, segments[rng.below(segments.size)].point_at(rng.float()))
+  })
+
+  median = counts.sorted()[50]
+  expect median <= 8 * levels
 }
