@@ -5,10 +5,14 @@
 
 part lemmas/tree
 
+import math { pi }
 import sorted
 import ./geometry { Point, Segment, all_fit, closest_approach, distance, ends_fit, fits }
 
 const leaf_size = 4
+
+// An edge is long if it's more than this part of its node's spine.
+const long_part = 0.25
 
 // Each level halves the edges, and no list has more than 2^56. A lookup counts the levels down,
 // which shows that it can't run out of stack.
@@ -75,7 +79,7 @@ fn add_node(edit nodes: List<Node>, edit edges: [Edge], offset: Int) -> Int {
     :leaf(offset, offset + edges.size)
   } else {
     half = edges.size / 2
-    divide_at_median(edit edges, widest_axis(edges))
+    divide(edit edges, spine)
 
     left = add_node(edit nodes, edit edges[..half], offset)
     right = add_node(edit nodes, edit edges[half..], offset + half)
@@ -94,19 +98,79 @@ fn add_node(edit nodes: List<Node>, edit edges: [Edge], offset: Int) -> Int {
   nodes.size - 1
 }
 
-// Moves the half of the edges whose middles are lowest along an axis to the front. `select_nth`
-// could do that alone, but the prover can't use its claim that no edge is lost.
-fn divide_at_median(edit edges: [Edge], axis: Point) {
+// Arranges the edges in two halves that a lookup can tell apart. That only affects its speed.
+//
+// Short edges are near their middles, so those are enough to go by. Long ones may overlap however
+// far apart their middles are, so each way to cut them is tried.
+fn divide(edit edges: [Edge], spine: Segment) {
+  proved require edges.size > leaf_size, are_scaled(edges)
+  claim is_permutation(edges, old edges)
+
+  longest_short = (run_of(spine) * long_part).length_squared()
+  if edges.all(edge => run_of(edge.segment).length_squared() <= longest_short) {
+    axis = widest_axis(edges)
+    divide_at_median(edit edges, edge => edge.middle().dot(axis))
+    return
+  }
+
+  grain = grain_of(edges)
+  var best = Cut.along, least = F64.infinity()
+  for cut in Cut.all {
+    divide_at_median(edit edges, edge => edge.place(cut, grain))
+    area = capsule_area(edges[..edges.size / 2]) + capsule_area(edges[edges.size / 2..])
+    if area < least { (best, least) = (cut, area) }
+  }
+
+  divide_at_median(edit edges, edge => edge.place(best, grain))
+}
+
+// What to order edges by: how far along the grain they are, how far across it, or their slant.
+type Cut = along | across | slant
+
+fn Edge.place(self, cut: Cut, grain: Point) -> F64 {
+  match cut {
+    :along => @middle().dot(grain)
+    :across => @middle().cross(grain)
+    :slant => @run_with(grain).cross(grain)
+  }
+}
+
+// The direction that the edges mostly lie in.
+fn grain_of(edges: [Edge]) -> Point {
+  var grain = Point.zero()
+  for edge in edges { grain += edge.run_with(grain) }
+  grain
+}
+
+// The step from one end of the edge to the other, whichever way doesn't go against the grain.
+fn Edge.run_with(self, grain: Point) -> Point {
+  run = run_of(@segment)
+  if run.dot(grain) < 0.0 { -run } else { run }
+}
+
+fn run_of(segment: Segment) -> Point { segment.end - segment.start }
+
+fn capsule_area(edges: [Edge]) -> F64 {
+  proved require edges.size > 0, are_scaled(edges)
+
+  spine = spine_of(edges)
+  radius = radius_around(spine, edges)
+  radius * (2.0 * run_of(spine).length() + pi * radius)
+}
+
+// Moves the half of the edges whose places are lowest to the front. `select_nth` could do that
+// alone, but the prover can't use its claim that no edge is lost.
+fn divide_at_median(edit edges: [Edge], place_of: pure fn(Edge) -> F64) {
   require not edges.is_empty()
   claim is_permutation(edges, old edges)
 
-  var places = edges.map(edge => edge.middle().dot(axis))
+  var places = edges.map(edge => place_of(edge))
   sorted.select_nth(edit places, edges.size / 2, (a, b) => a < b)
   median = places[edges.size / 2]
 
   var low: Size = 0, at: Size = 0, high = edges.size
   while at < high {
-    place = edges[at].middle().dot(axis)
+    place = place_of(edges[at])
     if place > median {
       high -= 1
       edges.swap(at, high)

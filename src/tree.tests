@@ -33,7 +33,7 @@ test "edges are divided at their median, even if many tie" (seed: u32, layout: L
   var rng = random.new(seed)
   var edges =
     random_segments(edit rng, layout, 2 + seed % 40).map(segment => Edge { segment, rank: 0 })
-  divide_at_median(edit edges, Point { x: 1.0, y: 0.0 })
+  divide_at_median(edit edges, edge => edge.middle().x)
   places = edges.map(edge => edge.middle().x)
   expect places[..places.size / 2].all(low => places[places.size / 2..].all(high => low <= high))
 }
