@@ -51,6 +51,15 @@ test "a segment that's listed twice doesn't spoil an exact match" {
   }
 }
 
+test "the witnesses of an exact match are one point, even where segments meet in a T" {
+  spokes = [line(0.0, 0.1, 1.0, 0.1), line(0.0, 0.1, 1.0, 2.0), line(0.0, 0.1, 0.2, -2.0)]
+  outline = spokes[..] + [line(0.0, -0.3, 0.0, 1.1), line(1.0, 0.0, 1.0, 2.0)]
+  found = measure(outline, outline + List.filled(each(1..6), outline[each(0..5)]))
+  for gap in [found.from_first, found.from_second] {
+    expect gap.bounds.upper == 0.0 and gap.farthest.point == gap.nearest.point
+  }
+}
+
 test "outlines only match exactly if each has all of the other's segments" {
   posts = [0.0, 1.0, 2.0].map(x => line(x, 0.0, x, 1.0))
   missing = each(0..3)
