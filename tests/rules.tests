@@ -80,9 +80,7 @@ fn expect_witnessed(outlines: Outlines, side: Side, gap: Gap, rounding: F64) {
   expect bounds.lower == 0.0 or is_beyond(place, outlines.on(nearest.side), bounds.lower)
 }
 
-test "the true distance is between the bounds" (seed: u32, layout: Layout, magnitude: Magnitude) {
-  var rng = random.new(seed)
-  outlines = random_outlines(edit rng, layout, magnitude, 6)
+fn expect_right_gaps(outlines: Outlines) {
   found = measure(outlines.first, outlines.second)
   for (side, gap) in [(Side.first, found.from_first), (Side.second, found.from_second)] {
     expect_witnessed(outlines, side, gap, checked_rounding(outlines, found))
@@ -92,6 +90,11 @@ test "the true distance is between the bounds" (seed: u32, layout: Layout, magni
   }
 
   expect found.worst == found.from_first or found.worst == found.from_second
+}
+
+test "the true distance is between the bounds" (seed: u32, layout: Layout, magnitude: Magnitude) {
+  var rng = random.new(seed)
+  expect_right_gaps(random_outlines(edit rng, layout, magnitude, 6))
 }
 
 fn expect_stretches_stray(outlines: Outlines, report: Report, tolerance: F64) {
@@ -180,6 +183,58 @@ test "the stretches are right in outlines with deeper trees" {
   outlines = random_outlines(edit rng, each(Layout.all), :ordinary, 50)
   lower = measure(outlines.first, outlines.second).worst.bounds.lower
   expect_right_stretches(outlines, lower / 2.0)
+}
+
+// What may happen to each segment when an outline is copied.
+type Flaw = repeated | cut_in_two | nudged | lost
+
+fn flawed_copy(edit rng: Rng, original: [Segment], flaw: Flaw) -> List<Segment> {
+  var copied = List<Segment>()
+  for segment in original {
+    Segment { start, end } = segment
+    if copied.is_empty() or rng.chance(0.5) {
+      copied.push(segment)
+      continue
+    }
+
+    middle = segment.point_at(rng.float())
+    match flaw {
+      :repeated => copied.extend([segment, segment])
+      :cut_in_two => copied.extend([Segment { start, end: middle }, Segment { start: middle, end }])
+      :nudged => copied.push(Segment { start, end: end * (1.0 + 1.0.ldexp(-rng.below(53))) })
+      :lost => {}
+    }
+  }
+
+  rearranged(edit rng, copied)
+}
+
+test "an outline is judged rightly against a flawed copy" (
+  seed: u32,
+  layout: Layout,
+  magnitude: Magnitude,
+  flaw: Flaw,
+  kind: Tolerance,
+) {
+  var rng = random.new(seed)
+  first = random_outline(edit rng, layout, magnitude.factor, 8)
+  outlines = Outlines { first, second: flawed_copy(edit rng, first, flaw) }
+  expect_right_gaps(outlines)
+  found = measure(outlines.first, outlines.second)
+  expect_right_stretches(outlines, tolerance_for(edit rng, kind, found, magnitude))
+}
+
+test "the witnesses are as far apart as the bounds say, however a copy repeats segments" (
+  seed: u32,
+) {
+  var rng = random.new(seed)
+  for layout in Layout.all {
+    first = random_outline(edit rng, layout, 1.0, 100)
+    outlines = Outlines { first, second: flawed_copy(edit rng, first, :repeated) }
+    found = measure(outlines.first, outlines.second)
+    expect_witnessed(outlines, :first, found.from_first, checked_rounding(outlines, found))
+    expect_witnessed(outlines, :second, found.from_second, checked_rounding(outlines, found))
+  }
 }
 
 type FewSegments = List<Segment> where it.size <= 3
