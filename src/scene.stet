@@ -56,7 +56,13 @@ pub fn Scene.farthest(self, side: Side) -> Sample {
   claim @probe(side).is_sample(result) and (@is_exact_match or @is_peak(side, result))
 
   probe = @probe(side)
-  if @is_exact_match { return probe.sample(0, 0, hint: 0) }  // Any point will do.
+
+  // Any point will do, but only its own segment is sure to give it back with no rounding. Matching
+  // outlines begin with the same segment, though their trees may put it in different places.
+  if @is_exact_match {
+    return probe.sample(probe.source.first_listed(), 0, hint: probe.target.first_listed())
+  }
+
   farthest_point(probe, probe.whole_edges())
 }
 

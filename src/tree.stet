@@ -248,7 +248,15 @@ pub fn Tree.segment(self, edge: Int) -> Segment {
   @edges[edge].segment
 }
 
-// The edge that's nearest to a point. The nearer that the edge `hint` is, the sooner it's found.
+// The edge that was first in the list that the tree was built from.
+pub fn Tree.first_listed(self) -> Int {
+  claim 0 <= result < @edges.size
+
+  @edges.find_min_by(edge => edge.rank) else never
+}
+
+// The edge that's nearest to a point. The nearer that the edge `hint` is, the sooner it's found,
+// and it's the answer unless another is nearer.
 //
 // The distance is at most 60u more than the true least one: 39u for a spine, 13u for its radius,
 // 4u for a tie and 4u to add those up.
