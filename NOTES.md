@@ -5,7 +5,13 @@
 - What should an empty set of segments give? Nothing has a distance to it, so it's refused, even if
   both sets are empty. A trace that came out blank can then never pass.
 - Is a distance that equals the tolerance within it? It's taken to be, so it never fails. Rounding
-  can't tell it from one that's just beyond, so the check says undecided.
+  can't tell it from one that's just beyond, so the check says undecided. That's common with whole
+  numbers, as when a trace is 1 pixel off and the tolerance is 1.
+- Should outlines that cover the same points with different segments pass a tolerance of 0? That
+  would take exact arithmetic. They're within rounding of 0, so the check says undecided, as when
+  one has an edge cut in two, or a polygon repeats its first point at the end.
+- Should a call's work be limited? It isn't, so the slow cases in README.md run for as long as they
+  need, and list every stretch. A limit would mean wider bounds, and more undecided checks.
 
 ## Rules that must always hold
 1. The true distance is never outside the bounds, even if the worst point is in the middle of an
@@ -21,8 +27,6 @@
 ## Other rules
 - If several points tie for the farthest, any one is the witness. It's the same point however the
   segments are listed. If the two directions have the same bounds, `worst` is `from_first`.
-- Outlines that cover the same points with different segments, as when one has an edge cut in two,
-  aren't an exact match. They're within rounding of 0, so a tolerance of 0 is undecided.
 - Each copy of a repeated segment has its own stretches.
 - A stretch that's only just beyond the tolerance may have a lower bound just under it.
 - An infinite tolerance is accepted, and always passes.

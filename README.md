@@ -71,17 +71,28 @@ than `rounding` beyond it. A departure that runs over several segments has a str
 
 ## Speed
 
-On one core, checking 100,000 segments a side takes up to 2 seconds, and a million take up to 35
-seconds and 700 MB (test/large.stet). The slow case is long edges that each pass a great many
-others at nearly the worst distance. 1,000 horizontal lines against 1,000 vertical ones have two
-million stretches, and take 13 seconds or more.
+On one core, the outlines in test/large.stet take up to 3 seconds to check with 100,000 segments a
+side, and up to 50 seconds and 700 MB with a million. They include curves, hatching and a waveform.
+
+Some outlines are much slower, and their time can grow with the square of their size:
+
+| Slow case | Example | `measure` takes |
+|-|-|-|
+| Long edges that each pass many others at nearly the worst distance | 1,000 horizontal lines against 1,000 vertical ones | 9 seconds and 64 MB. 4,000 of each take 2 minutes and 1 GB. |
+| Long edges that cross at all angles | 100,000 random lines against a shifted copy | 45 seconds or more |
+| Many edges that meet at one point | 100,000 spokes against a shifted copy | 45 seconds |
+| A speck at the center of a circle | Circles of 100,000 edges, one a million times the other's size | 20 seconds |
+
+A check that fails takes longer still, since every crossing can start a new stretch. With a
+tolerance of 0, those 1,000 lines each way have two million, and take 24 seconds.
 
 ## What's proved, and what's tested
 
 These are proved for every call of `measure` and `check`:
 - It ends, and doesn't panic, given enough memory. `stet add` still warns of two loops, because it
   doesn't run the proofs that show that they end. `stet prove deps` does. A program that itself
-  says `must not panic` or `must terminate` can't reuse these proofs yet.
+  says `must not panic` or `must terminate` can't reuse these proofs, and so fails `stet prove`. One
+  that says `must only panic explicitly` passes.
 - Exactly the inputs that are listed above are refused, with the first fault that they have.
 - Reordering or reversing the segments of either outline changes neither the verdict nor any bit of
   the measurement's bounds, witness points or `rounding` (proved.stet).
@@ -119,8 +130,9 @@ These are only tested:
 - The whole promise, in true distances: that the distance is between the bounds, that the bounds are
   tight, that the witnesses are that far apart, and that the stretches are what strays. The judge is
   a model in exact arithmetic (tests/exact.tests), on random outlines with ties, slivers, and huge
-  and tiny coordinates.
+  and tiny coordinates, and on flawed copies of them.
 - That the search for stretches is given the right outlines and tolerance, that each span it finds
   becomes a stretch, and that the stretches are listed in order.
+- That reordering or reversing segments doesn't move the stretches.
 - That scaling back undoes scaling.
 - What `polyline` and `polygon` return, and the speed.
