@@ -1,17 +1,7 @@
 # Notes
 
 ## Open questions
-- Are outlines always flat? SPEC.md doesn't say. The package takes points in a plane.
-- What should an empty set of segments give? Nothing has a distance to it, so it's refused, even if
-  both sets are empty. A trace that came out blank can then never pass.
-- Is a distance that equals the tolerance within it? It's taken to be, so it never fails. Rounding
-  can't tell it from one that's just beyond, so the check says undecided. That's common with whole
-  numbers, as when a trace is 1 pixel off and the tolerance is 1.
-- Should outlines that cover the same points with different segments pass a tolerance of 0? That
-  would take exact arithmetic. They're within rounding of 0, so the check says undecided, as when
-  one has an edge cut in two, or a polygon repeats its first point at the end.
-- Should a call's work be limited? It isn't, so the slow cases in README.md run for as long as they
-  need, and list every stretch. A limit would mean wider bounds, and more undecided checks.
+None.
 
 ## Rules that must always hold
 1. The true distance is never outside the bounds, even if the worst point is in the middle of an
@@ -23,8 +13,18 @@
 5. Every stretch is part of the segment that it names, and all of it is beyond the tolerance.
 6. Nothing that strays by more than rounding is left out of the stretches.
 7. Input that can't be measured is refused, and nothing else is.
+8. Every stretch is in exactly one departure, and two stretches share a departure exactly when a
+   chain of neighbors links them.
+9. No departure is listed after one with a lower upper bound, so the first shows the worst place.
+10. Reordering or reversing my segments changes neither the totals nor the departures' order,
+    lengths, boxes, bounds or witness points, by a single bit.
 
 ## Other rules
+- An empty outline is refused even if both are empty, so a trace that came out blank never passes.
+- A distance that equals the tolerance never fails, and may be undecided. So may the same shape, cut
+  into different segments, at a tolerance of 0.
+- A call's work isn't limited. A slow case runs for as long as it needs, and lists every stretch.
+- Rounding follows the largest coordinate of either outline, even one that's far from the gap.
 - If several points tie for the farthest, any one is the witness. It's the same point however the
   segments are listed. If the two directions have the same bounds, `worst` is `from_first`.
 - Each copy of a repeated segment has its own stretches.
@@ -33,4 +33,16 @@
 - An upper bound that's too large for a float is infinity, and such a lower bound is the largest
   float. Those bounds are true, but not tight.
 - If every coordinate is under about 2e-308, `rounding` stays at about 2.5e-321.
-- Of several faults in the input, the tolerance's is reported first, and then the first outline's.
+- Of several faults in the input, the tolerance's is reported first, then the joining distance's,
+  and then the first outline's.
+- A joining distance that's negative or a NaN is refused. An infinite one is accepted.
+- Two stretches of one outline are neighbors if they come within the joining distance. Rounding may
+  also join two that are up to `rounding` farther apart, but never parts two that are within it.
+- A departure's gap is that of one of its stretches with the highest upper bound. Of departures with
+  the same upper bound, the first outline's come first, and then the longer.
+- A repeated segment counts once in every length. If rounding gives its copies different stretches,
+  every part that's in any of them counts once. Different segments that overlap each count.
+- A length may be off by `rounding` for each piece summed, plus one part in a billion. It's infinity
+  only if it's too large for a float. A stray length is never more than the whole length.
+- On curves, hatching and waveforms, finding the departures takes at most a few times what the check
+  does, at any joining distance.
