@@ -13,6 +13,7 @@ import ./src/outline { Outline, lists_all }
 import ./src/probe { Sample, Span, fraction_of, fractions_keep_order }
 import ./src/scale { Scale }
 import ./src/scene { Scene, is_scaled_from }
+import ./src/summary { summarize }
 
 // `Point { x, y }`, which is std's `vectors.Vec2<F64>`.
 pub type Point = geometry.Point
@@ -56,6 +57,12 @@ pub data Stretch { start: Spot, end: Spot, gap: Gap }
 // fraction, and hold every point that's more than `measurement.rounding` beyond the tolerance.
 pub data Report { verdict: Verdict, measurement: Measurement, stretches: List<Stretch> }
 
+// The length of one outline, and of the part that's in stretches. A repeated segment counts once.
+pub data Totals { whole: F64, stray: F64 }
+
+// `first` and `second` are the totals of the outlines that were passed in those places.
+pub data Survey { report: Report, first: Totals, second: Totals }
+
 pub type InvalidInput =
   // Nothing has a distance to an outline with no segments.
   | empty(Side)
@@ -63,6 +70,8 @@ pub type InvalidInput =
   | not_finite(Side, Int)
   // The tolerance is negative or a NaN.
   | bad_tolerance
+  // The joining distance is negative or a NaN.
+  | bad_joining_distance
 
 InvalidInput is Shown {
   fn text(self) -> LogLine {
@@ -70,6 +79,7 @@ InvalidInput is Shown {
       :empty(side) => "the {side} outline has no segments"
       :not_finite(side, index) => "segment {index} of the {side} outline isn't finite"
       :bad_tolerance => "the tolerance has to be 0 or more"
+      :bad_joining_distance => "the joining distance has to be 0 or more"
     }
   }
 }
@@ -141,7 +151,7 @@ pub fn check(first: [Segment], second: [Segment], tolerance: F64) -> Report fail
     }
   }
 
-  if tolerance.is_nan() or tolerance < 0.0 { fail :bad_tolerance }
+  if not is_distance(tolerance) { fail :bad_tolerance }
   comparison = Comparison(first, second)
   measurement = comparison.measurement()
   verdict = measurement.worst.bounds.verdict(tolerance)
@@ -150,6 +160,16 @@ pub fn check(first: [Segment], second: [Segment], tolerance: F64) -> Report fail
   stretches = comparison.stretches(:first, tolerance) + comparison.stretches(:second, tolerance)
   Report { verdict, measurement, stretches: at_least_the_worst(stretches, measurement.worst) }
 }
+
+// Makes the same check, and adds up how much of each outline strays.
+pub fn survey(first: [Segment], second: [Segment], tolerance: F64, joining_distance: F64) -> Survey
+    fails InvalidInput {
+  if not is_distance(tolerance) { fail :bad_tolerance }
+  if not is_distance(joining_distance) { fail :bad_joining_distance }
+  summarize(check(first, second, tolerance), first, second)
+}
+
+fn is_distance(number: F64) -> Bool { number >= 0.0 }
 
 // The margin in the bounds should always leave room to find a stretch, but that rests on error
 // bounds that aren't proved. The worst point is beyond a failed tolerance in any case.
@@ -290,7 +310,7 @@ spec fn is_earliest_fault(problem: InvalidInput, side: Side, segments: [Segment]
       and 0 <= index < segments.size
       and not has_finite_ends(segments[index])
       and every i in 0..index { has_finite_ends(segments[i]) }
-    :bad_tolerance => false
+    :bad_tolerance | :bad_joining_distance => false
   }
 }
 

@@ -37,6 +37,9 @@ pub fn Segment.point_at(self, fraction: F64) -> Point {
   if fraction <= 0.5 { @start + direction * fraction } else { @end - direction * (1.0 - fraction) }
 }
 
+// Unlike a sum of squares, `hypot` doesn't lose a segment that's tiny beside the others.
+pub fn Segment.length(self) -> F64 { (@end.x - @start.x).hypot(@end.y - @start.y) }
+
 // How far along the segment its nearest point to `point` is. That place is right to within 26u.
 pub inline fn nearest_fraction(segment: Segment, point: Point) -> F64 {
   claim if ends_fit(segment, 4.0) and fits(point, 4.0) { 0.0 <= result <= 1.0 }

@@ -120,7 +120,10 @@ fn point_of(key: PointKey) -> Point {
   Point { x: F64.from_ordered_bits(key.0), y: F64.from_ordered_bits(key.1) }
 }
 
-fn is_reversed(segment: Segment) -> Bool { point_key(segment.end) < point_key(segment.start) }
+pub fn standard_form(segment: Segment) -> Segment { segment_of(key_of(segment)) }
+
+// Whether the segment's standard form runs the other way.
+pub fn is_reversed(segment: Segment) -> Bool { point_key(segment.end) < point_key(segment.start) }
 
 fn key_of(segment: Segment) -> SegmentKey {
   (start, end) = (point_key(segment.start), point_key(segment.end))
