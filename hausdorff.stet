@@ -57,11 +57,28 @@ pub data Stretch { start: Spot, end: Spot, gap: Gap }
 // fraction, and hold every point that's more than `measurement.rounding` beyond the tolerance.
 pub data Report { verdict: Verdict, measurement: Measurement, stretches: List<Stretch> }
 
-// The length of one outline, and of the part that's in stretches. A repeated segment counts once.
+// A box with upright sides, from its lowest x and y to its highest.
+pub data Extent { low: Point, high: Point }
+
+// One place to mend: all the stretches of one outline that a chain of neighbors links.
+pub data Departure {
+  side: Side,
+  // Ascending indexes in the report's list.
+  stretches: List<Int>,
+  // The gap of one of those that has the highest upper bound.
+  gap: Gap,
+  // The sum of their lengths, in which a repeated segment counts once.
+  length: F64,
+  // The smallest box around their ends.
+  box: Extent,
+}
+
+// The length of one outline, and the sum of its departures'. A repeated segment counts once.
 pub data Totals { whole: F64, stray: F64 }
 
-// `first` and `second` are the totals of the outlines that were passed in those places.
-pub data Survey { report: Report, first: Totals, second: Totals }
+// The departures with the highest upper bound come first. Among equals the first outline's do, and
+// then the longer. `first` and `second` are the totals of the outlines with those places.
+pub data Survey { report: Report, departures: List<Departure>, first: Totals, second: Totals }
 
 pub type InvalidInput =
   // Nothing has a distance to an outline with no segments.
@@ -161,12 +178,14 @@ pub fn check(first: [Segment], second: [Segment], tolerance: F64) -> Report fail
   Report { verdict, measurement, stretches: at_least_the_worst(stretches, measurement.worst) }
 }
 
-// Makes the same check, and adds up how much of each outline strays.
+// Makes the same check, joins its stretches into departures, and ranks those. Two stretches of one
+// outline are neighbors if they come within `joining_distance`. Rounding may also join two that are
+// up to `measurement.rounding` farther apart.
 pub fn survey(first: [Segment], second: [Segment], tolerance: F64, joining_distance: F64) -> Survey
     fails InvalidInput {
   if not is_distance(tolerance) { fail :bad_tolerance }
   if not is_distance(joining_distance) { fail :bad_joining_distance }
-  summarize(check(first, second, tolerance), first, second)
+  summarize(check(first, second, tolerance), first, second, joining_distance)
 }
 
 fn is_distance(number: F64) -> Bool { number >= 0.0 }

@@ -1,19 +1,37 @@
-// Sums up a report. Its stretches are listed as the caller's segments were, so they're first put in
-// a standard order and direction, and how they were listed can't change even the last bit.
+// Joins a report's stretches into departures, and adds up lengths. The stretches are listed as the
+// caller's segments were, so they're first put in a standard order and direction. That way, how
+// the segments were listed can't change even the last bit of a result.
 
 import math { exact_sum }
-import ../hausdorff { Report, Stretch, Survey, Totals }
+import ../hausdorff { Departure, Extent, Report, Stretch, Survey, Totals }
+import ./bounds { is_above }
+import ./chains { chain_labels }
 import ./geometry { Segment }
 import ./outline { Outline, is_reversed, standard_form }
 import ./scale { Scale }
 import ./scene { Side }
 
 // The report is the one that a check of these outlines gave.
-pub fn summarize(take report: Report, first: [Segment], second: [Segment]) -> Survey {
+pub fn summarize(
+  take report: Report,
+  first: [Segment],
+  second: [Segment],
+  joining_distance: F64,
+) -> Survey {
   scale = Scale(first, second)
+  on_first = pieces_of(:first, first, report.stretches)
+  on_second = pieces_of(:second, second, report.stretches)
+  var departures = departures_of(on_first, report.stretches, scale, joining_distance)
+    + departures_of(on_second, report.stretches, scale, joining_distance)
+
+  departures.sort_by(departure => {
+    (-departure.gap.bounds.upper, departure.side is :second, -departure.length)
+  })
+
   Survey {
-    first: totals_of(first, pieces_of(:first, first, report.stretches), scale),
-    second: totals_of(second, pieces_of(:second, second, report.stretches), scale),
+    departures,
+    first: totals_of(first, on_first, scale),
+    second: totals_of(second, on_second, scale),
     report,
   }
 }
@@ -44,6 +62,42 @@ fn Piece.new(index: Int, stretch: Stretch, segments: [Segment]) -> Piece {
   // Fractions are whole steps of 2^-53, so these differences are exact.
   (from, to) = if is_reversed(given) { (1.0 - end, 1.0 - start) } else { (start, end) }
   Piece { stretch: index, segment: standard_form(given), from, to }
+}
+
+// The piece as a scaled segment of its own.
+fn Piece.path(self, scale: Scale) -> Segment {
+  segment = scale.apply(@segment)
+  Segment { start: segment.point_at(@from), end: segment.point_at(@to) }
+}
+
+fn departures_of(
+  pieces: [Piece],
+  stretches: [Stretch],
+  scale: Scale,
+  joining_distance: F64,
+) -> List<Departure> {
+  paths = pieces.map(piece => piece.path(scale))
+  labels = chain_labels(paths, scale.apply_to_length(joining_distance))
+  shares = shares_of(pieces, scale)
+  chains = List.filled_by(pieces.size, at => at).group_by(at => labels[at])
+  chains.map((_, chain) => {
+    length = scale.restore_sum(exact_sum(chain.map(at => shares[at])))
+    departure_of(chain.map(at => pieces[at].stretch), stretches, length)
+  })
+}
+
+// The indexes are in the standard order, which decides between gaps that tie.
+fn departure_of(indexes: [Int], stretches: [Stretch], length: F64) -> Departure {
+  Stretch { start, gap, .. } = stretches[indexes[0]]
+  var worst = gap, box = Extent { low: start.point, high: start.point }
+  for index in indexes {
+    stretch = stretches[index]
+    if is_above(stretch.gap.bounds, worst.bounds) { worst = stretch.gap }
+    box.low = box.low.min(stretch.start.point.min(stretch.end.point))
+    box.high = box.high.max(stretch.start.point.max(stretch.end.point))
+  }
+
+  Departure { side: start.side, stretches: indexes.sorted(), gap: worst, length, box }
 }
 
 // Each piece's scaled length, less what the pieces before it have of the same segment. Rounding can

@@ -1,6 +1,8 @@
 // Surveys whose answers were worked out by hand.
 
-import ../hausdorff { InvalidInput, Point, Segment, Totals, check, polygon, polyline, survey }
+import ../hausdorff {
+  Departure, InvalidInput, Point, Side, Totals, check, polygon, polyline, survey,
+}
 import ./shapes { dot, line }
 
 const road = [line(0.0, 0.0, 10.0, 0.0)]
@@ -14,11 +16,27 @@ fn has_lengths(totals: Totals, whole: F64, stray: F64) -> Bool {
   is_about(totals.whole, whole) and is_about(totals.stray, stray)
 }
 
+fn is_at(point: Point, x: F64, y: F64) -> Bool { is_about(point.x, x) and is_about(point.y, y) }
+
+fn expect_departure(departure: Departure, side: Side, stretches: [Int], gap: F64, length: F64) {
+  expect departure.side == side and departure.stretches == stretches
+  expect is_about(departure.gap.bounds.lower, gap) and is_about(departure.gap.bounds.upper, gap)
+  expect is_about(departure.length, length)
+}
+
 test "a bump strays from a straight line, and the line from the bump" {
   bump = polyline(points([(0.0, 0.0), (5.0, 2.0), (10.0, 0.0)]))
   found = survey(bump, road, 1.5, 0.0)
   expect found.report == check(bump, road, 1.5)
   expect has_lengths(found.first, 10.7703, 2.6926) and has_lengths(found.second, 10.0, 1.9223)
+
+  [peak, base] = found.departures else panic("wrong count")
+  expect_departure(peak, :first, [0, 1], gap: 2.0, length: 2.6926)
+  expect is_at(peak.gap.farthest.point, 5.0, 2.0)
+  expect is_at(peak.box.low, 3.75, 1.5) and is_at(peak.box.high, 6.25, 2.0)
+  expect_departure(base, :second, [2], gap: 1.857, length: 1.9223)
+  expect is_at(base.gap.farthest.point, 5.0, 0.0)
+  expect is_at(base.box.low, 4.0389, 0.0) and is_at(base.box.high, 5.9611, 0.0)
 }
 
 test "a missing corner counts once, even if one of its sides is repeated backward" {
@@ -27,6 +45,53 @@ test "a missing corner counts once, even if one of its sides is repeated backwar
   repeats = each(0, 1)
   found = survey(square + List.filled(repeats, line(10.0, 0.0, 0.0, 0.0)), open, 1.0, 0.0)
   expect has_lengths(found.first, 40.0, 6.0) and has_lengths(found.second, 32.0, 0.0)
+
+  expect found.report.stretches[..2].map(stretch => stretch.start.segment) == [0, 3]
+  [corner] = found.departures else panic("wrong count")
+  expect_departure(corner, :first, [0, 1, 2][..2 + repeats], gap: 4.0, length: 6.0)
+  expect is_at(corner.gap.farthest.point, 0.0, 0.0)
+  expect is_at(corner.box.low, 0.0, 0.0) and is_at(corner.box.high, 3.0, 3.0)
+}
+
+test "two holes are one departure if they're within the joining distance" {
+  long_road = [line(0.0, 0.0, 30.0, 0.0)]
+  dashes = [line(0.0, 0.0, 4.0, 0.0), line(10.0, 0.0, 12.0, 0.0), line(22.0, 0.0, 30.0, 0.0)]
+  [wide, narrow] = survey(long_road, dashes, 1.0, 3.9).departures else panic("wrong count")
+  expect_departure(wide, :first, [1], gap: 5.0, length: 8.0)
+  expect_departure(narrow, :first, [0], gap: 3.0, length: 4.0)
+  expect is_at(wide.gap.farthest.point, 17.0, 0.0) and is_at(narrow.gap.farthest.point, 7.0, 0.0)
+
+  [both] = survey(long_road, dashes, 1.0, 4.1).departures else panic("wrong count")
+  expect_departure(both, :first, [0, 1], gap: 5.0, length: 12.0)
+  expect is_at(both.box.low, 5.0, 0.0) and is_at(both.box.high, 21.0, 0.0)
+}
+
+test "stretches join where they cross or meet in a T, and a point is a departure too" {
+  mast = [line(5.0, 0.0, 5.0, 8.0), line(2.0, 6.0, 8.0, 6.0), line(5.0, 3.0, 7.0, 3.0)]
+  found = survey(road[..] + mast + [line(9.0, 3.0, 9.0, 4.0), dot(1.0, 2.0)], road, 1.0, 0.0)
+  [joined, post, speck] = found.departures else panic("wrong count")
+  expect_departure(joined, :first, [0, 1, 2], gap: 8.0, length: 15.0)
+  expect is_at(joined.box.low, 2.0, 1.0) and is_at(joined.box.high, 8.0, 8.0)
+  expect_departure(post, :first, [3], gap: 4.0, length: 1.0)
+  expect_departure(speck, :first, [4], gap: 2.0, length: 0.0)
+  expect has_lengths(found.first, 27.0, 16.0)
+}
+
+test "stretches of different outlines never join" {
+  found = survey(road, [line(0.0, 3.0, 12.0, 3.0)], 1.0, F64.infinity())
+  [above, below] = found.departures else panic("wrong count")
+  expect_departure(above, :second, [1], gap: 3.6056, length: 12.0)
+  expect is_at(above.gap.farthest.point, 12.0, 3.0)
+  expect_departure(below, :first, [0], gap: 3.0, length: 10.0)
+}
+
+test "of departures with the same upper bound, the first outline's come first, then the longer" {
+  rails = [line(0.0, 0.0, 16.0, 0.0), line(0.0, 16.0, 16.0, 16.0)]
+  first = rails[..] + [line(1.0, 3.0, 2.0, 3.0), line(4.0, 3.0, 6.0, 3.0)]
+  departures = survey(first, rails[..] + [line(0.0, 13.0, 8.0, 13.0)], 1.0, 0.0).departures
+  expect departures.all(departure => departure.gap.bounds == departures[0].gap.bounds)
+  expect departures.map(departure => (departure.side, departure.length))
+    == [(Side.first, 2.0), (Side.first, 1.0), (Side.second, 8.0)]
 }
 
 test "different segments that overlap each count, however little they differ" {
@@ -36,14 +101,14 @@ test "different segments that overlap each count, however little they differ" {
 
 test "nothing strays in a check that passes" {
   found = survey(road, [line(0.0, 3.0, 12.0, 3.0)], 4.0, F64.infinity())
-  expect found.report.verdict == :passed
+  expect found.report.verdict == :passed and found.departures.is_empty()
   expect found.first == Totals { whole: 10.0, stray: 0.0 }
   expect found.second == Totals { whole: 12.0, stray: 0.0 }
 }
 
 test "nothing strays in a check that's undecided" {
   found = survey(road, [line(0.0, 1.0, 10.0, 1.0)], 1.0, 0.0)
-  expect found.report.verdict == :undecided
+  expect found.report.verdict == :undecided and found.departures.is_empty()
   expect found.first == Totals { whole: 10.0, stray: 0.0 } and found.second == found.first
 }
 

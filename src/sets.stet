@@ -1,0 +1,32 @@
+// Sets of numbers that can be merged (union-find). std's takes only numbers under 2^32, and the
+// package has no such limit.
+
+// Each number points to a smaller one in its set, apart from the smallest, which points to itself.
+pub type Sets { parents: List<Int> }
+
+// The numbers below `size`, each in a set of its own.
+pub fn Sets.new(size: Size) -> Sets { Sets { parents: List.filled_by(size, number => number) } }
+
+// The smallest number in the same set. It shortens the way there for the next call.
+pub fn Sets.find(edit self, number: Int) -> Int {
+  var at = number
+  while @parents[at] != at {
+    @parents[at] = @parents[@parents[at]]
+    at = @parents[at]
+  }
+
+  at
+}
+
+pub fn Sets.are_together(edit self, a: Int, b: Int) -> Bool { @find(a) == @find(b) }
+
+pub fn Sets.merge(edit self, a: Int, b: Int) {
+  (first, second) = (@find(a), @find(b))
+  @parents[max(first, second)] = min(first, second)
+}
+
+test "numbers are together once a chain of merges links them" {
+  var sets = Sets(6)
+  for (a, b) in [(4, 5), (1, 3), (5, 3), (3, 4)] { sets.merge(a, b) }
+  expect [0, 1, 2, 3, 4, 5].map(number => sets.find(number)) == [0, 1, 2, 1, 1, 1]
+}
