@@ -1,7 +1,11 @@
 // The rules in NOTES.md, on random outlines, with exact arithmetic as the judge.
 
+import graph { UnionFind }
 import random { Rng }
-import ../hausdorff { Gap, Measurement, Report, Segment, Side, Spot, Stretch, check, measure }
+import ../hausdorff {
+  Departure, Gap, Measurement, Report, Segment, Side, Spot, Stretch, Survey, check, measure, survey,
+}
+import ../src/geometry { closest_approach }
 import ./exact { Part, is_beyond, is_within }
 import ./shapes { Layout, dot, random_segments }
 
@@ -278,4 +282,231 @@ test "order and direction change no result" (seed: u32, layout: Layout, kind: To
 
 test "the worst gap has the higher lower bound when the upper bounds tie" {
   expect_order_ignored(2576773651, :grid, :zero)
+}
+
+fn path_of(stretch: Stretch) -> Segment {
+  Segment { start: stretch.start.point, end: stretch.end.point }
+}
+
+// For each stretch, the first one that a chain of neighbors links it to.
+fn exact_chains(stretches: [Stretch], distance: F64) -> List<Int> {
+  var chains = UnionFind.new()
+  for a, stretch in stretches {
+    for b, other in stretches[..a] {
+      if stretch.start.side != other.start.side or chains.find(a) == chains.find(b) { continue }
+      if distance == F64.infinity()
+          or not is_beyond(Part { segment: path_of(stretch) }, [path_of(other)], distance) {
+        _ = chains.union(a, b)
+      }
+    }
+  }
+
+  List.filled_by(stretches.size, index => chains.find(index))
+}
+
+fn expect_right_chains(found: Survey, distance: F64, rounding: F64) {
+  stretches = found.report.stretches
+  expect found.departures.flat_map(departure => departure.stretches).sorted()
+    == List.filled_by(stretches.size, index => index)
+
+  needed = exact_chains(stretches, distance)
+  allowed = exact_chains(stretches, distance + rounding)
+  for departure in found.departures {
+    expect departure.stretches.is_sorted()
+    for index in departure.stretches {
+      expect departure.stretches.has(needed[index])
+      expect allowed[index] == allowed[departure.stretches[0]]
+    }
+  }
+}
+
+// Lengths are compared at this part of their size, so that the model's sums can't overflow.
+const shrink = 1.0 / 16.0
+
+fn is_repeat(a: Segment, b: Segment) -> Bool {
+  a == b or a == Segment { start: b.end, end: b.start }
+}
+
+// Cuts each different segment at the ends of all of its parts, and adds up the cuts that any holds.
+fn shrunk_length(parts: [Part]) -> F64 {
+  var length = 0.0
+  for at, part in parts {
+    Segment { start, end } = part.segment
+    if parts[..at].any(earlier => is_repeat(earlier.segment, part.segment)) { continue }
+    spans = parts.filter(other => is_repeat(other.segment, part.segment)).map(other => {
+      if other.segment.start == start {
+        (other.from, other.to)
+      } else {
+        (1.0 - other.to, 1.0 - other.from)
+      }
+    })
+
+    run = end * shrink - start * shrink
+    cuts = spans.flat_map(((from, to)) => [from, to]).sorted()
+    for i in 1..cuts.size {
+      if spans.any(((from, to)) => from <= cuts[i - 1] and cuts[i] <= to) {
+        length += (cuts[i] - cuts[i - 1]) * run.x.hypot(run.y)
+      }
+    }
+  }
+
+  length
+}
+
+fn expect_length(found: F64, parts: [Part], rounding: F64) {
+  expected = shrunk_length(parts)
+  if found == F64.infinity() {
+    expect expected > F64.max_value() * shrink
+  } else {
+    expect (found - expected / shrink).abs() <= rounding * F64(parts.size) + 1e-9 * found
+      or (found == F64.max_value() and expected <= found * shrink * (1.0 + 1e-9))
+  }
+}
+
+fn parts_of(outlines: Outlines, stretches: [Stretch]) -> List<Part> {
+  stretches.map(stretch => Part {
+    segment: outlines.on(stretch.start.side)[stretch.start.segment],
+    from: stretch.start.fraction,
+    to: stretch.end.fraction,
+  })
+}
+
+fn expect_sums_up(departure: Departure, own: [Stretch]) {
+  expect own.all(stretch => stretch.start.side == departure.side)
+  expect own.any(stretch => stretch.gap == departure.gap)
+  expect own.all(stretch => stretch.gap.bounds.upper <= departure.gap.bounds.upper)
+
+  ends = own.flat_map(stretch => [stretch.start.point, stretch.end.point])
+  (xs, ys) = (ends.map(end => end.x), ends.map(end => end.y))
+  expect xs.min() == departure.box.low.x and xs.max() == departure.box.high.x
+  expect ys.min() == departure.box.low.y and ys.max() == departure.box.high.y
+}
+
+fn expect_ranked(departures: [Departure]) {
+  for at in 1..departures.size {
+    (before, after) = (departures[at - 1], departures[at])
+    expect before.gap.bounds.upper >= after.gap.bounds.upper
+    if before.gap.bounds.upper == after.gap.bounds.upper {
+      expect if before.side == after.side {
+        before.length >= after.length
+      } else {
+        before.side == :first
+      }
+    }
+  }
+}
+
+fn expect_right_survey(outlines: Outlines, tolerance: F64, distance: F64) {
+  found = survey(outlines.first, outlines.second, tolerance, distance)
+  expect found.report == check(outlines.first, outlines.second, tolerance)
+  rounding = checked_rounding(outlines, found.report.measurement)
+  expect_right_chains(found, distance, rounding)
+  expect_ranked(found.departures)
+  for departure in found.departures {
+    own = departure.stretches.map(index => found.report.stretches[index])
+    expect_sums_up(departure, own)
+    expect_length(departure.length, parts_of(outlines, own), rounding)
+  }
+
+  for (side, totals) in [(Side.first, found.first), (Side.second, found.second)] {
+    strays = found.report.stretches.filter(stretch => stretch.start.side == side)
+    expect_length(totals.whole, outlines.on(side).map(segment => Part { segment }), rounding)
+    expect_length(totals.stray, parts_of(outlines, strays), rounding)
+    expect totals.stray <= totals.whole
+  }
+}
+
+type Joining = zero | grid_step | anything | near_a_space | infinite
+
+fn joining_for(edit rng: Rng, kind: Joining, report: Report, magnitude: Magnitude) -> F64 {
+  factor = magnitude.factor
+  match kind {
+    :zero => 0.0
+    :grid_step => factor / 4.0
+    :anything => factor * rng.float() * rng.float()
+    :infinite => F64.infinity()
+    :near_a_space => {
+      paths = report.stretches.map(stretch => {
+        Segment { start: stretch.start.point / factor, end: stretch.end.point / factor }
+      })
+
+      path = rng.choice(paths) else return 0.0
+      spaces = paths.map(other => closest_approach(path, other).distance * factor)
+      space = spaces.filter(space => space > 0.0).min() else 0.0
+      max(space + report.measurement.rounding * (0.25 - 1.5 * rng.float()), 0.0)
+    }
+  }
+}
+
+// Outlines in which some segments are repeated, and everything is in any order and direction.
+fn outlines_with_repeats(
+  edit rng: Rng,
+  layout: Layout,
+  magnitude: Magnitude,
+  most: Int,
+) -> Outlines {
+  Outlines { first, second } = random_outlines(edit rng, layout, magnitude, most)
+  Outlines { first: flawed_copy(edit rng, first, :repeated), second }
+}
+
+test "the departures are the chains of stretches, summed up and ranked" (
+  seed: u32,
+  layout: Layout,
+  magnitude: Magnitude,
+  kind: Tolerance,
+  joining: Joining,
+) {
+  var rng = random.new(seed)
+  outlines = outlines_with_repeats(edit rng, layout, magnitude, 8)
+  tolerance = tolerance_for(edit rng, kind, measure(outlines.first, outlines.second), magnitude)
+  report = check(outlines.first, outlines.second, tolerance)
+  expect_right_survey(outlines, tolerance, joining_for(edit rng, joining, report, magnitude))
+}
+
+test "any floats at all are surveyed rightly or refused" (
+  first: FewSegments,
+  second: FewSegments,
+  tolerance: F64,
+  distance: F64,
+) {
+  is_finite = (first + second).all(segment => coordinates(segment).all(x => x.is_finite()))
+  if is_finite and first.size > 0 and second.size > 0 and tolerance >= 0.0 and distance >= 0.0 {
+    expect_right_survey(Outlines { first, second }, tolerance, distance)
+  } else {
+    expect survey(first, second, tolerance, distance) fails _
+  }
+}
+
+// Every number in a survey that isn't an index or a fraction, bit for bit.
+fn bits_of(found: Survey) -> List<u64> {
+  var numbers: List<F64> = [
+    found.first.whole,
+    found.first.stray,
+    found.second.whole,
+    found.second.stray,
+  ]
+  for departure in found.departures {
+    Departure { side, gap, length, box, .. } = departure
+    numbers.extend([F64(Int(side)), length, gap.bounds.lower, gap.bounds.upper])
+    for point in [gap.farthest.point, gap.nearest.point, box.low, box.high] {
+      numbers.extend([point.x, point.y])
+    }
+  }
+
+  numbers.map(number => number.bits())
+}
+
+test "order and direction change no bit of the departures or the totals" (
+  seed: u32,
+  layout: Layout,
+  magnitude: Magnitude,
+  kind: Tolerance,
+  joining: Joining,
+) {
+  var rng = random.new(seed)
+  Outlines { first, second } = outlines_with_repeats(edit rng, layout, magnitude, 30)
+  tolerance = tolerance_for(edit rng, kind, measure(first, second), magnitude)
+  distance = joining_for(edit rng, joining, check(first, second, tolerance), magnitude)
+  after = survey(rearranged(edit rng, first), rearranged(edit rng, second), tolerance, distance)
+  expect bits_of(survey(first, second, tolerance, distance)) == bits_of(after)
 }
