@@ -1,19 +1,83 @@
-// Finds which segments are linked by chains of neighbors.
+// Finds which segments are linked by chains of neighbors, without looking at every pair.
+//
+// A tree arranges the segments so that halving their list again and again gives compact groups. Two
+// groups are only split and compared while they might be within reach, and aren't yet known to be
+// all one chain. The first keeps a short joining distance cheap, and the second a long one.
 
 import ./geometry { Segment, closest_approach, noise }
+import ./hulls { are_apart }
 import ./sets { Sets }
+import ./tree { Edge, Tree }
 
 // A label for each of the scaled segments, which those in one chain share. Two are neighbors if
 // they're truly within `distance`, and aren't if they're more than 7 * noise farther apart.
 internal fn chain_labels(segments: [Segment], distance: F64) -> List<Int> {
-  var sets = Sets(segments.size)
-  for a in 0..segments.size {
-    for b in 0..a {
-      if closest_approach(segments[a], segments[b]).distance <= distance + 5.0 * noise {
-        sets.merge(a, b)
-      }
-    }
+  if segments.is_empty() { return [] }
+  tree = Tree(segments, distance)
+  var search = Search {
+    edges: tree.edges,
+    reach: distance + 3.0 * noise,
+    grasp: distance + 5.0 * noise,
+    chains: Sets(segments.size),
+    is_one_chain: List.filled(segments.size, false),
   }
 
-  List.filled_by(segments.size, index => sets.find(index))
+  search.link_within(Group { from: 0, to: segments.size })
+  List.filled_by(segments.size, rank => search.chains.find(rank))
+}
+
+// Groups are passed over if they're beyond `reach`, and two edges are linked if they're within
+// `grasp`. With a single threshold, rounding could leave many pairs that are neither.
+//
+// `chains` holds the edges' ranks. `is_one_chain` says which groups are known to be, by their
+// middles.
+type Search { edges: [Edge], reach: F64, grasp: F64, chains: Sets, is_one_chain: List<Bool> }
+
+// A range of the tree's edges.
+data Group { from: Int, to: Int }
+
+fn Group.size(self) -> Int { @to - @from }
+
+// No two groups that have halves have the same middle.
+fn Group.middle(self) -> Int { @from + @size() / 2 }
+
+fn Group.halves(self) -> (Group, Group) {
+  (Group { from: @from, to: @middle() }, Group { from: @middle(), to: @to })
+}
+
+fn Search.link_within(edit self, group: Group) {
+  if group.size() == 1 { return }
+  (low, high) = group.halves()
+  @link_within(low)
+  @link_within(high)
+  @link_between(low, high)
+  @is_one_chain[group.middle()] = @are_one_chain(low, high)
+}
+
+fn Search.link_between(edit self, a: Group, b: Group) {
+  if @are_one_chain(a, b) { return }
+  (larger, smaller) = if a.size() >= b.size() { (a, b) } else { (b, a) }
+  if larger.size() == 1 {
+    (one, other) = (@edges[a.from], @edges[b.from])
+    if closest_approach(one.segment, other.segment).distance <= @grasp {
+      @chains.merge(one.rank, other.rank)
+    }
+
+    return
+  }
+
+  if are_apart(@edges[a.from..a.to], @edges[b.from..b.to], @reach) { return }
+  (low, high) = larger.halves()
+  @link_between(low, smaller)
+  @link_between(high, smaller)
+
+  // The halves may have been linked through the other group, as strokes are in cross-hatching.
+  @is_one_chain[larger.middle()] = @are_one_chain(low, high)
+}
+
+// Whether all the edges of both groups are known to be in the same chain.
+fn Search.are_one_chain(edit self, a: Group, b: Group) -> Bool {
+  (a.size() == 1 or @is_one_chain[a.middle()])
+    and (b.size() == 1 or @is_one_chain[b.middle()])
+    and @chains.are_together(@edges[a.from].rank, @edges[b.from].rank)
 }

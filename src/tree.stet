@@ -47,7 +47,8 @@ type Contents = leaf(Int, Int) | fork(Int, Int)
 // One of the tree's edges, and its distance from some point.
 pub data Neighbor { edge: Int, distance: F64 }
 
-internal fn Tree.new(segments: [Segment]) -> Tree {
+// If the lookups will all be for one distance, giving it as `reach` arranges the edges to suit.
+internal fn Tree.new(segments: [Segment], reach: F64 = 0.0) -> Tree {
   require not segments.is_empty()
   proved require all_fit(segments, 1.0)
   claim result.edges.size == segments.size
@@ -58,12 +59,12 @@ internal fn Tree.new(segments: [Segment]) -> Tree {
 
   var edges = List.filled_by(segments.size, rank => Edge { segment: segments[rank], rank })
   var nodes = List<Node>()
-  _ = add_node(edit nodes, edit edges, 0)
+  _ = add_node(edit nodes, edit edges, 0, reach)
   Tree { edges, nodes }
 }
 
 // Adds a node for the edges that start at `offset` in the tree's list, and returns its index.
-fn add_node(edit nodes: List<Node>, edit edges: [Edge], offset: Int) -> Int {
+fn add_node(edit nodes: List<Node>, edit edges: [Edge], offset: Int, reach: F64) -> Int {
   proved require edges.size > 0, are_scaled(edges), 0 <= offset <= (1 << 56) - edges.size
   claim is_permutation(edges, old edges)
   claim old nodes.size <= result and result == nodes.size - 1
@@ -79,10 +80,10 @@ fn add_node(edit nodes: List<Node>, edit edges: [Edge], offset: Int) -> Int {
     :leaf(offset, offset + edges.size)
   } else {
     half = edges.size / 2
-    divide(edit edges, spine)
+    divide(edit edges, spine, reach)
 
-    left = add_node(edit nodes, edit edges[..half], offset)
-    right = add_node(edit nodes, edit edges[half..], offset + half)
+    left = add_node(edit nodes, edit edges[..half], offset, reach)
+    right = add_node(edit nodes, edit edges[half..], offset + half, reach)
 
     :fork(left, right)
   }
@@ -102,7 +103,7 @@ fn add_node(edit nodes: List<Node>, edit edges: [Edge], offset: Int) -> Int {
 //
 // Short edges are near their middles, so those are enough to go by. Long ones may overlap however
 // far apart their middles are, so each way to cut them is tried.
-fn divide(edit edges: [Edge], spine: Segment) {
+fn divide(edit edges: [Edge], spine: Segment, reach: F64) {
   proved require edges.size > leaf_size, are_scaled(edges)
   claim is_permutation(edges, old edges)
 
@@ -117,7 +118,8 @@ fn divide(edit edges: [Edge], spine: Segment) {
   var best = Cut.along, least = F64.infinity()
   for cut in Cut.all {
     divide_at_median(edit edges, edge => edge.place(cut, grain))
-    area = capsule_area(edges[..edges.size / 2]) + capsule_area(edges[edges.size / 2..])
+    half = edges.size / 2
+    area = area_in_reach(edges[..half], reach) + area_in_reach(edges[half..], reach)
     if area < least { (best, least) = (cut, area) }
   }
 
@@ -150,11 +152,12 @@ fn Edge.run_with(self, grain: Point) -> Point {
 
 fn run_of(segment: Segment) -> Point { segment.end - segment.start }
 
-fn capsule_area(edges: [Edge]) -> F64 {
+// The area of a capsule around the edges, and of all that's within reach of it.
+fn area_in_reach(edges: [Edge], reach: F64) -> F64 {
   proved require edges.size > 0, are_scaled(edges)
 
   spine = spine_of(edges)
-  radius = radius_around(spine, edges)
+  radius = radius_around(spine, edges) + reach
   radius * (2.0 * run_of(spine).length() + pi * radius)
 }
 
