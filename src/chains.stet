@@ -7,22 +7,21 @@
 import ./geometry { Segment, closest_approach, noise }
 import ./hulls { are_apart }
 import ./sets { Sets }
-import ./tree { Edge, Tree }
+import ./tree { Group, Tree }
 
 // A label for each of the scaled segments, which those in one chain share. Two are neighbors if
 // they're truly within `distance`, and aren't if they're more than 7 * noise farther apart.
 internal fn chain_labels(segments: [Segment], distance: F64) -> List<Int> {
   if segments.is_empty() { return [] }
-  tree = Tree(segments, distance)
   var search = Search {
-    edges: tree.edges,
+    tree: Tree(segments, distance),
     reach: distance + 3.0 * noise,
     grasp: distance + 5.0 * noise,
     chains: Sets(segments.size),
     is_one_chain: List.filled(segments.size, false),
   }
 
-  search.link_within(Group { from: 0, to: segments.size })
+  search.link_within(search.tree.whole())
   List.filled_by(segments.size, rank => search.chains.find(rank))
 }
 
@@ -31,23 +30,13 @@ internal fn chain_labels(segments: [Segment], distance: F64) -> List<Int> {
 //
 // `chains` holds the edges' ranks. `is_one_chain` says which groups are known to be, by their
 // middles.
-type Search { edges: [Edge], reach: F64, grasp: F64, chains: Sets, is_one_chain: List<Bool> }
-
-// A range of the tree's edges.
-data Group { from: Int, to: Int }
-
-fn Group.size(self) -> Int { @to - @from }
-
-// No two groups that have halves have the same middle.
-fn Group.middle(self) -> Int { @from + @size() / 2 }
-
-fn Group.halves(self) -> (Group, Group) {
-  (Group { from: @from, to: @middle() }, Group { from: @middle(), to: @to })
-}
+type Search { tree: Tree, reach: F64, grasp: F64, chains: Sets, is_one_chain: List<Bool> }
 
 fn Search.link_within(edit self, group: Group) {
+  decreases group.levels
+
   if group.size() == 1 { return }
-  (low, high) = group.halves()
+  (low, high) = @tree.halves(group)
   @link_within(low)
   @link_within(high)
   @link_between(low, high)
@@ -55,10 +44,12 @@ fn Search.link_within(edit self, group: Group) {
 }
 
 fn Search.link_between(edit self, a: Group, b: Group) {
+  decreases a.levels + b.levels
+
   if @are_one_chain(a, b) { return }
   (larger, smaller) = if a.size() >= b.size() { (a, b) } else { (b, a) }
   if larger.size() == 1 {
-    (one, other) = (@edges[a.from], @edges[b.from])
+    (one, other) = (@tree.edges[a.from], @tree.edges[b.from])
     if closest_approach(one.segment, other.segment).distance <= @grasp {
       @chains.merge(one.rank, other.rank)
     }
@@ -66,8 +57,8 @@ fn Search.link_between(edit self, a: Group, b: Group) {
     return
   }
 
-  if are_apart(@edges[a.from..a.to], @edges[b.from..b.to], @reach) { return }
-  (low, high) = larger.halves()
+  if @are_out_of_reach(a, b) { return }
+  (low, high) = @tree.halves(larger)
   @link_between(low, smaller)
   @link_between(high, smaller)
 
@@ -75,9 +66,17 @@ fn Search.link_between(edit self, a: Group, b: Group) {
   @is_one_chain[larger.middle()] = @are_one_chain(low, high)
 }
 
+// Hulls would do alone, but an arc's includes its hollow side, which comes too near to a small
+// curve at its center. So the arc's own edges are first tried against that curve's capsule.
+fn Search.are_out_of_reach(self, a: Group, b: Group) -> Bool {
+  @tree.clears_thin_capsule(a, b, @reach)
+    or @tree.clears_thin_capsule(b, a, @reach)
+    or are_apart(@tree.edges[a.from..a.to], @tree.edges[b.from..b.to], @reach)
+}
+
 // Whether all the edges of both groups are known to be in the same chain.
 fn Search.are_one_chain(edit self, a: Group, b: Group) -> Bool {
   (a.size() == 1 or @is_one_chain[a.middle()])
     and (b.size() == 1 or @is_one_chain[b.middle()])
-    and @chains.are_together(@edges[a.from].rank, @edges[b.from].rank)
+    and @chains.are_together(@tree.edges[a.from].rank, @tree.edges[b.from].rank)
 }

@@ -359,6 +359,39 @@ fn Tree.contact_in(self, node: Int, levels: Levels, path: Segment, reach: F64) -
   }
 }
 
+// A range of the tree's edges: all of a node's, or some of a leaf's.
+pub data Group { from: Int, to: Int, node: Int, levels: Levels }
+
+pub fn Group.size(self) -> Int { @to - @from }
+
+// No two groups that have halves have the same middle.
+pub fn Group.middle(self) -> Int { @from + @size() / 2 }
+
+pub fn Tree.whole(self) -> Group {
+  Group { from: 0, to: @edges.size, node: @nodes.size - 1, levels: most_levels }
+}
+
+internal fn Tree.halves(self, group: Group) -> (Group, Group) {
+  (left, right) = match @nodes[group.node].contents {
+    :leaf(_, _) => (group.node, group.node)
+    :fork(left, right) => (left, right)
+  }
+
+  (middle, levels) = (group.middle(), group.levels - 1)
+  (
+    Group { from: group.from, to: middle, node: left, levels },
+    Group { from: middle, to: group.to, node: right, levels },
+  )
+}
+
+// Whether one group has a far thinner capsule than the other, whose edges all stay out of its
+// reach. If so, the groups are truly more than reach - 2.5 * noise apart.
+internal fn Tree.clears_thin_capsule(self, thick: Group, thin: Group, reach: F64) -> Bool {
+  Capsule { spine, radius } = @nodes[thin.node].capsule
+  radius < 0.25 * @nodes[thick.node].capsule.radius
+    and @contact_in(thick.node, most_levels, spine, reach + radius) is none
+}
+
 spec fn Tree.has_node(self, node: Int, levels: Int) -> Bool {
   0 <= node < @nodes.size and 0 <= levels and @nodes[node].to - @nodes[node].from <= 1 << levels
 }
