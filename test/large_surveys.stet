@@ -1,0 +1,133 @@
+// Surveys large outlines whose departures are known, and checks that none takes much longer than
+// its check does. An argument sets the number of segments.
+import hausdorff { Point, Segment, Survey, polygon, polyline }
+import math { pi, tau }
+import random
+
+data Case { name: Text, first: List<Segment>, second: List<Segment>, tolerance: F64 }
+
+data WrongAnswer { name: Text, joining_distance: F64, departures: Int }
+data TooSlow { name: Text, joining_distance: F64, time: Duration }
+
+// The slowest case takes about four times as long as its check. The rest is for a busy machine.
+fn time_limit(check_time: Duration) -> Duration { 1s + check_time * 8 }
+
+const infinity = F64.infinity()
+
+// Everything strays from this, and checking against it takes almost no time to hide behind.
+const far_away = [line(0.0, -9e4, 1.0, -9e4)]
+
+fn line(x1: F64, y1: F64, x2: F64, y2: F64) -> Segment {
+  Segment { start: Point { x: x1, y: y1 }, end: Point { x: x2, y: y2 } }
+}
+
+fn circle(count: Size, radius: F64) -> List<Segment> {
+  polygon(List.filled_by(count, i => {
+    angle = tau * F64(i) / F64(count)
+    Point { x: angle.cos(), y: angle.sin() } * radius
+  }))
+}
+
+// The same drawing at a slant, so that upright boxes would be no help.
+fn turned(segments: [Segment]) -> List<Segment> {
+  turn = Point { x: 0.8, y: 0.6 }
+  segments.map(segment => Segment {
+    start: segment.start.rotate(turn),
+    end: segment.end.rotate(turn),
+  })
+}
+
+// Each trial is a joining distance, and the number of departures that it should give.
+fn run(case: Case, trials: [(F64, Int)], is_right: fn(Survey) -> Bool) {
+  Case { name, first, second, tolerance } = case
+  check_start = Clock.monotonic()
+  report = hausdorff.check(first, second, tolerance)
+  check_time = Clock.monotonic() - check_start
+  Console.print("{name}: {report.stretches.size} stretches in {check_time.ms()} ms")
+
+  for (joining_distance, departures) in trials {
+    start = Clock.monotonic()
+    found = hausdorff.survey(first, second, tolerance, joining_distance)
+    time = Clock.monotonic() - start
+    Console.print("  joined at {joining_distance}: {time.ms()} ms")
+
+    if found.report != report or found.departures.size != departures or not is_right(found) {
+      fail WrongAnswer { name, joining_distance, departures: found.departures.size }
+    }
+
+    if time > time_limit(check_time) { fail TooSlow { name, joining_distance, time } }
+  }
+}
+
+// With 100,000 edges, the lengths are 6283.1853 and 6302.0349.
+fn two_circles(count: Size) {
+  (first, second) = (circle(count, 1000.0), circle(count, 1003.0))
+  case = Case { name: "two circles", first, second, tolerance: 1.0 }
+  run(case, [(0.0, 2), (50.0, 2), (infinity, 2)], found => {
+    found.report.stretches.size == 2 * count
+      and found.departures[0].side != found.departures[1].side
+      and found.departures.all(departure => {
+        radius = if departure.side is :first { 1000.0 } else { 1003.0 }
+        length = 2.0 * F64(count) * radius * (pi / F64(count)).sin()
+        (departure.gap.bounds.upper - 3.0).abs() < 5e-5 and (departure.length - length).abs() < 5e-5
+      })
+  })
+}
+
+// Every edge of the large circle is almost within reach of every edge of the small one.
+fn speck_in_a_circle(count: Size) {
+  first = circle(count, 1e-4) + circle(count, 100.0)
+  space = 100.0 * (pi / F64(count)).cos() - 1e-4
+  case = Case { name: "speck in a circle", first, second: far_away, tolerance: 1.0 }
+  run(case, [(space - 1e-7, 3), (space + 1e-7, 2)], _ => true)
+}
+
+// A line cuts the strokes into two rows, which end flush, twice the tolerance apart.
+fn cut_hatching(count: Size) {
+  size = F64(count)
+  strokes = List.filled_by(
+    count,
+    i => line(F64(i) - 3.0 * size, -4.0 * size, F64(i) + 3.0 * size, 4.0 * size),
+  )
+  tolerance = size / 10.0
+  cut = [line(-tolerance, 0.0, size + tolerance, 0.0)]
+  case = Case { name: "cut hatching", first: turned(strokes), second: turned(cut), tolerance }
+  space = 2.0 * tolerance
+  run(case, [(0.79, 2 * count), (0.81, 2), (space - 1e-3, 2), (space + 1e-3, 1)], _ => true)
+}
+
+// No stroke touches another that runs the same way, and each crosses all of the rest.
+fn cross_hatching(count: Size) {
+  size = F64(count)
+  strokes = List.filled_by(count, i => line(F64(i), -1.0, F64(i), size))
+    + List.filled_by(count, i => line(-1.0, F64(i), size, F64(i)))
+  run(
+    Case { name: "cross-hatching", first: strokes, second: far_away, tolerance: 1.0 },
+    [(0.0, 2)],
+    _ => true,
+  )
+}
+
+// Noise, in seconds and 16-bit levels, against silence. Its peaks and troughs are mixed in time,
+// but stay two departures until the joining distance spans the quiet band between them.
+fn waveform(count: Size) {
+  var rng = random.new(1)
+  samples = List.filled_by(2 * count, i => {
+    Point { x: F64(i) / 44_100.0, y: 60_000.0 * (rng.float() - 0.5) }
+  })
+
+  silence = [line(0.0, 0.0, F64(2 * count) / 44_100.0, 0.0)]
+  case = Case { name: "waveform", first: polyline(samples), second: silence, tolerance: 1000.0 }
+  run(case, [(1.0, 2), (1999.999, 2), (infinity, 1)], _ => true)
+}
+
+data NotACount {}
+
+fn main() {
+  count = if Env.args() is [argument] { argument.to_int() else fail NotACount {} } else { 100_000 }
+  two_circles(count)
+  speck_in_a_circle(count)
+  cut_hatching(count)
+  cross_hatching(count)
+  waveform(count)
+}
