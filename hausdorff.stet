@@ -185,6 +185,8 @@ pub fn survey(first: [Segment], second: [Segment], tolerance: F64, joining_dista
     fails InvalidInput {
   if not is_distance(tolerance) { fail :bad_tolerance }
   if not is_distance(joining_distance) { fail :bad_joining_distance }
+
+  // allow(slow-guard): one more pass over the segments and stretches is nothing beside the check.
   summarize(check(first, second, tolerance), first, second, joining_distance)
 }
 

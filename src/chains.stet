@@ -4,7 +4,7 @@
 // groups are only split and compared while they might be within reach, and aren't yet known to be
 // all one chain. The first keeps a short joining distance cheap, and the second a long one.
 
-import ./geometry { Segment, closest_approach, noise }
+import ./geometry { Segment, all_fit, closest_approach, noise }
 import ./hulls { are_apart }
 import ./sets { Sets }
 import ./tree { Group, Tree }
@@ -12,6 +12,9 @@ import ./tree { Group, Tree }
 // A label for each of the scaled segments, which those in one chain share. Two are neighbors if
 // they're truly within `distance`, and aren't if they're more than 7 * noise farther apart.
 internal fn chain_labels(segments: [Segment], distance: F64) -> List<Int> {
+  proved require all_fit(segments, 1.0)
+  claim result.size == segments.size
+
   if segments.is_empty() { return [] }
   var search = Search {
     tree: Tree(segments, distance),
@@ -31,8 +34,12 @@ internal fn chain_labels(segments: [Segment], distance: F64) -> List<Int> {
 // `chains` holds the edges' ranks. `is_one_chain` says which groups are known to be, by their
 // middles.
 type Search { tree: Tree, reach: F64, grasp: F64, chains: Sets, is_one_chain: List<Bool> }
+  claim @chains.parents.size == @tree.edges.size and @is_one_chain.size == @tree.edges.size
 
 fn Search.link_within(edit self, group: Group) {
+  proved require @tree.has_group(group)
+  claim identical(@tree, old @tree)
+
   decreases group.levels
 
   if group.size() == 1 { return }
@@ -44,6 +51,9 @@ fn Search.link_within(edit self, group: Group) {
 }
 
 fn Search.link_between(edit self, a: Group, b: Group) {
+  proved require @tree.has_group(a), @tree.has_group(b)
+  claim identical(@tree, old @tree)
+
   decreases a.levels + b.levels
 
   if @are_one_chain(a, b) { return }
@@ -69,6 +79,8 @@ fn Search.link_between(edit self, a: Group, b: Group) {
 // Hulls would do alone, but an arc's includes its hollow side, which comes too near to a small
 // curve at its center. So the arc's own edges are first tried against that curve's capsule.
 fn Search.are_out_of_reach(self, a: Group, b: Group) -> Bool {
+  proved require @tree.has_group(a), @tree.has_group(b)
+
   @tree.clears_thin_capsule(a, b, @reach)
     or @tree.clears_thin_capsule(b, a, @reach)
     or are_apart(@tree.edges[a.from..a.to], @tree.edges[b.from..b.to], @reach)
@@ -76,6 +88,8 @@ fn Search.are_out_of_reach(self, a: Group, b: Group) -> Bool {
 
 // Whether all the edges of both groups are known to be in the same chain.
 fn Search.are_one_chain(edit self, a: Group, b: Group) -> Bool {
+  proved require @tree.has_group(a), @tree.has_group(b)
+
   (a.size() == 1 or @is_one_chain[a.middle()])
     and (b.size() == 1 or @is_one_chain[b.middle()])
     and @chains.are_together(@tree.edges[a.from].rank, @tree.edges[b.from].rank)

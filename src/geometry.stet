@@ -4,6 +4,8 @@
 // 2.83. They count in units of u = 2^-53, the most that one operation rounds by, relative to its
 // result. Underflow only touches lengths under 2^-500, so it adds nothing that matters.
 
+part lemmas/geometry
+
 import vectors { Vec2 }
 
 // 64u, which is more than the error in any one computed distance from a point to an outline. Every

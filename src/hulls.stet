@@ -15,6 +15,8 @@ const most_tries = 8
 // If so, every edge of `a` is truly more than reach - noise from every edge of `b`. That rests only
 // on the width of the strip, which is measured, however its direction was found.
 internal fn are_apart(a: [Edge], b: [Edge], reach: F64) -> Bool {
+  proved require a.size > 0, b.size > 0
+
   origin = Point.zero()
   first = a[a.size / 2].segment.start - b[b.size / 2].segment.start
   var chord = Segment { start: first, end: first }
@@ -49,6 +51,8 @@ fn heading_to(chord: Segment) -> Point {
 
 // The end that's least far along the heading.
 fn hindmost(edges: [Edge], heading: Point) -> Point {
+  proved require edges.size > 0
+
   var found = edges[0].segment.start, least = F64.infinity()
   for edge in edges {
     for end in [edge.segment.start, edge.segment.end] {

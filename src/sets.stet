@@ -2,15 +2,21 @@
 // package has no such limit.
 
 // Each number points to a smaller one in its set, apart from the smallest, which points to itself.
-pub type Sets { parents: List<Int> }
+pub type Sets { pub readonly parents: List<Int> }
+  claim every number, parent in @parents { 0 <= parent <= number }
 
 // The numbers below `size`, each in a set of its own.
 pub fn Sets.new(size: Size) -> Sets { Sets { parents: List.filled_by(size, number => number) } }
 
 // The smallest number in the same set. It shortens the way there for the next call.
 pub fn Sets.find(edit self, number: Int) -> Int {
+  require 0 <= number < @parents.size
+  claim 0 <= result <= number and @parents.size == old @parents.size
+
   var at = number
   while @parents[at] != at {
+    decreases at
+
     @parents[at] = @parents[@parents[at]]
     at = @parents[at]
   }
@@ -18,9 +24,15 @@ pub fn Sets.find(edit self, number: Int) -> Int {
   at
 }
 
-pub fn Sets.are_together(edit self, a: Int, b: Int) -> Bool { @find(a) == @find(b) }
+pub fn Sets.are_together(edit self, a: Int, b: Int) -> Bool {
+  require 0 <= a < @parents.size, 0 <= b < @parents.size
+
+  @find(a) == @find(b)
+}
 
 pub fn Sets.merge(edit self, a: Int, b: Int) {
+  require 0 <= a < @parents.size, 0 <= b < @parents.size
+
   (first, second) = (@find(a), @find(b))
   @parents[max(first, second)] = min(first, second)
 }

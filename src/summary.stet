@@ -6,8 +6,8 @@ import math { exact_sum }
 import ../hausdorff { Departure, Extent, Report, Stretch, Survey, Totals }
 import ./bounds { is_above }
 import ./chains { chain_labels }
-import ./geometry { Segment }
-import ./outline { Outline, is_reversed, standard_form }
+import ./geometry { Segment, all_fit, ends_fit }
+import ./outline { Outline, is_reversed, is_same, standard_form }
 import ./scale { Scale }
 import ./scene { Side }
 
@@ -18,6 +18,12 @@ pub fn summarize(
   second: [Segment],
   joining_distance: F64,
 ) -> Survey {
+  require first.all(segment => segment.start.is_finite() and segment.end.is_finite())
+  require second.all(segment => segment.start.is_finite() and segment.end.is_finite())
+  require report.stretches.all(stretch => {
+    is_on(stretch, if stretch.start.side is :first { first.size } else { second.size })
+  })
+
   scale = Scale(first, second)
   on_first = pieces_of(:first, first, report.stretches)
   on_second = pieces_of(:second, second, report.stretches)
@@ -36,12 +42,27 @@ pub fn summarize(
   }
 }
 
+// Whether the stretch is part of a segment, in an outline that has this many.
+fn is_on(stretch: Stretch, segments: Size) -> Bool {
+  0 <= stretch.start.segment < segments
+    and 0.0 <= stretch.start.fraction <= stretch.end.fraction <= 1.0
+}
+
 // The stretch with this index in the report, as fractions of its segment's standard form. That
 // isn't scaled, since underflow could make different segments look like copies.
 data Piece { stretch: Int, segment: Segment, from: F64, to: F64 }
 
 // One side's stretches. Those on copies of one segment are together, in order along it.
 fn pieces_of(side: Side, segments: [Segment], stretches: [Stretch]) -> List<Piece> {
+  proved require all_fit(segments, F64.max_value())
+  proved require every stretch in stretches {
+    stretch.start.side != side or is_on(stretch, segments.size)
+  }
+
+  claim every piece in result {
+    0 <= piece.stretch < stretches.size and piece.is_part_of(segments)
+  }
+
   var pieces = List<Piece>()
   for index, stretch in stretches {
     if stretch.start.side == side { pieces.push(Piece(index, stretch, segments)) }
@@ -56,6 +77,9 @@ fn pieces_of(side: Side, segments: [Segment], stretches: [Stretch]) -> List<Piec
 }
 
 fn Piece.new(index: Int, stretch: Stretch, segments: [Segment]) -> Piece {
+  proved require all_fit(segments, F64.max_value()), is_on(stretch, segments.size)
+  claim result.stretch == index and result.is_part_of(segments)
+
   given = segments[stretch.start.segment]
   (start, end) = (stretch.start.fraction, stretch.end.fraction)
 
@@ -66,7 +90,12 @@ fn Piece.new(index: Int, stretch: Stretch, segments: [Segment]) -> Piece {
 
 // The piece as a scaled segment of its own.
 fn Piece.path(self, scale: Scale) -> Segment {
+  proved require @fits(scale)
+  claim ends_fit(result, 1.0)
+
   segment = scale.apply(@segment)
+  proof segment.point_fits(@from)
+  proof segment.point_fits(@to)
   Segment { start: segment.point_at(@from), end: segment.point_at(@to) }
 }
 
@@ -76,6 +105,8 @@ fn departures_of(
   scale: Scale,
   joining_distance: F64,
 ) -> List<Departure> {
+  proved require every piece in pieces { 0 <= piece.stretch < stretches.size and piece.fits(scale) }
+
   paths = pieces.map(piece => piece.path(scale))
   labels = chain_labels(paths, scale.apply_to_length(joining_distance))
   shares = shares_of(pieces, scale)
@@ -88,6 +119,8 @@ fn departures_of(
 
 // The indexes are in the standard order, which decides between gaps that tie.
 fn departure_of(indexes: [Int], stretches: [Stretch], length: F64) -> Departure {
+  proved require indexes.size > 0, every index in indexes { 0 <= index < stretches.size }
+
   Stretch { start, gap, .. } = stretches[indexes[0]]
   var worst = gap, box = Extent { low: start.point, high: start.point }
   for index in indexes {
@@ -103,6 +136,8 @@ fn departure_of(indexes: [Int], stretches: [Stretch], length: F64) -> Departure 
 // Each piece's scaled length, less what the pieces before it have of the same segment. Rounding can
 // give a segment's copies different stretches, so it wouldn't do to count just one copy's.
 fn shares_of(pieces: [Piece], scale: Scale) -> List<F64> {
+  claim result.size == pieces.size
+
   var shares = List<F64>(), counted_to = 0.0
   for at, piece in pieces {
     if at > 0 and piece.segment != pieces[at - 1].segment { counted_to = 0.0 }
@@ -121,4 +156,12 @@ fn totals_of(segments: [Segment], pieces: [Piece], scale: Scale) -> Totals {
 
   // Each share is rounded, so a segment's shares can add up to a little more than its length.
   Totals { whole, stray: min(scale.restore_sum(exact_sum(shares_of(pieces, scale))), whole) }
+}
+
+spec fn Piece.is_part_of(self, segments: [Segment]) -> Bool {
+  0.0 <= @from <= 1.0 and 0.0 <= @to <= 1.0 and any given in segments { is_same(@segment, given) }
+}
+
+spec fn Piece.fits(self, scale: Scale) -> Bool {
+  0.0 <= @from <= 1.0 and 0.0 <= @to <= 1.0 and ends_fit(scale.apply(@segment), 1.0)
 }
