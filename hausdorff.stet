@@ -183,6 +183,33 @@ pub fn check(first: [Segment], second: [Segment], tolerance: F64) -> Report fail
 // up to `measurement.rounding` farther apart.
 pub fn survey(first: [Segment], second: [Segment], tolerance: F64, joining_distance: F64) -> Survey
     fails InvalidInput {
+  claim succeeds
+    == (is_measurable(first)
+      and is_measurable(second)
+      and tolerance >= 0.0
+      and joining_distance >= 0.0)
+  claim if fails problem {
+    if tolerance >= 0.0 and joining_distance >= 0.0 {
+      is_first_fault(problem, first, second)
+    } else {
+      problem == if tolerance >= 0.0 { :bad_joining_distance } else { :bad_tolerance }
+    }
+  }
+
+  claim if succeeds { identical(result.report, check(first, second, tolerance)) }
+  claim if succeeds {
+    lists_each_once(result.departures, result.report.stretches.size)
+  }
+
+  claim if succeeds {
+    every departure in result.departures { sums_up(departure, result.report.stretches) }
+  }
+
+  claim if succeeds { is_ranked(result.departures) }
+  claim if succeeds {
+    result.first.stray <= result.first.whole and result.second.stray <= result.second.whole
+  }
+
   if not is_distance(tolerance) { fail :bad_tolerance }
   if not is_distance(joining_distance) { fail :bad_joining_distance }
 
@@ -403,6 +430,44 @@ spec fn names_its_segment(
     and is_on_its_segment(start, first, second, scale)
     and is_on_its_segment(end, first, second, scale)
     and has_witnesses(gap, start.side, first, second, scale)
+}
+
+// Each index below `count` is in a departure, and none is in two.
+internal spec fn lists_each_once(departures: [Departure], count: Int) -> Bool {
+  are_disjoint(departures) and every index in 0..count {
+    any departure in departures { departure.stretches.has(index) }
+  }
+}
+
+internal spec fn are_disjoint(departures: [Departure]) -> Bool {
+  every i in 0..departures.size {
+    every j in 0..i {
+      every index in departures[i].stretches { not departures[j].stretches.has(index) }
+    }
+  }
+}
+
+// Its stretches are on its side and in ascending order, and it has the gap of the highest.
+internal spec fn sums_up(departure: Departure, stretches: [Stretch]) -> Bool {
+  Departure { side, stretches: indexes, gap, .. } = departure
+  (every index in indexes {
+    0 <= index < stretches.size
+      and stretches[index].start.side == side
+      and stretches[index].gap.bounds.upper <= gap.bounds.upper
+  })
+    and (every i in 1..indexes.size { indexes[i - 1] < indexes[i] })
+    and any index in indexes { identical(stretches[index].gap, gap) }
+}
+
+internal spec fn is_ranked(departures: [Departure]) -> Bool {
+  every i in 0..departures.size {
+    every j in 0..i { may_precede(departures[j], departures[i]) }
+  }
+}
+
+spec fn may_precede(a: Departure, b: Departure) -> Bool {
+  if a.gap.bounds.upper != b.gap.bounds.upper { return a.gap.bounds.upper > b.gap.bounds.upper }
+  if a.side != b.side { a.side is :first } else { a.length >= b.length }
 }
 
 // They differ at most in the indexes and fractions that name the witnesses.

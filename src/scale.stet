@@ -111,6 +111,8 @@ pub fn Scale.restore_length(self, length: F64) -> F64 { length * 2.0 * @unit() }
 // Restores a sum of lengths. Rounding may have taken it just past the largest float, and that alone
 // mustn't make it infinite.
 pub fn Scale.restore_sum(self, sum: F64) -> F64 {
+  claim not result.is_nan()
+
   might_fit = @restore_length(sum * (1.0 - noise)).is_finite()
   if might_fit { min(@restore_length(sum), F64.max_value()) } else { F64.infinity() }
 }

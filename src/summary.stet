@@ -3,7 +3,10 @@
 // the segments were listed can't change even the last bit of a result.
 
 import math { exact_sum }
-import ../hausdorff { Departure, Extent, Report, Stretch, Survey, Totals }
+import ../hausdorff {
+  Departure, Extent, Report, Stretch, Survey, Totals, are_disjoint, is_ranked, lists_each_once,
+  sums_up,
+}
 import ./bounds { is_above }
 import ./chains { chain_labels }
 import ./geometry { Segment, all_fit, ends_fit }
@@ -24,22 +27,41 @@ pub fn summarize(
     is_on(stretch, if stretch.start.side is :first { first.size } else { second.size })
   })
 
+  claim identical(result.report, report)
+  claim lists_each_once(result.departures, report.stretches.size)
+  claim every departure in result.departures { sums_up(departure, report.stretches) }
+  claim is_ranked(result.departures)
+  claim result.first.stray <= result.first.whole and result.second.stray <= result.second.whole
+
   scale = Scale(first, second)
   on_first = pieces_of(:first, first, report.stretches)
   on_second = pieces_of(:second, second, report.stretches)
-  var departures = departures_of(on_first, report.stretches, scale, joining_distance)
-    + departures_of(on_second, report.stretches, scale, joining_distance)
-
-  departures.sort_by(departure => {
-    (-departure.gap.bounds.upper, departure.side is :second, -departure.length)
-  })
-
+  from_first = departures_of(on_first, report.stretches, scale, joining_distance)
+  from_second = departures_of(on_second, report.stretches, scale, joining_distance)
+  proof sides_list_each_once(from_first, from_second, report.stretches)
   Survey {
-    departures,
+    departures: ranked(from_first + from_second),
     first: totals_of(first, on_first, scale),
     second: totals_of(second, on_second, scale),
     report,
   }
+}
+
+// The sort is stable, so departures that tie stay in the standard order.
+fn ranked(take departures: List<Departure>) -> List<Departure> {
+  proved require every departure in departures { not departure.length.is_nan() }
+  claim is_permutation(result, old departures) and is_ranked(result)
+  claim every count: Int {
+    if lists_each_once(old departures, count) { lists_each_once(result, count) }
+  }
+
+  departures.sort_with(comes_before)
+  departures
+}
+
+fn comes_before(a: Departure, b: Departure) -> Bool {
+  (b.gap.bounds.upper, a.side is :second, b.length)
+    < (a.gap.bounds.upper, b.side is :second, a.length)
 }
 
 // Whether the stretch is part of a segment, in an outline that has this many.
@@ -61,6 +83,12 @@ fn pieces_of(side: Side, segments: [Segment], stretches: [Stretch]) -> List<Piec
 
   claim every piece in result {
     0 <= piece.stretch < stretches.size and piece.is_part_of(segments)
+  }
+
+  claim every piece in result { stretches[piece.stretch].start.side == side }
+  claim result.all_distinct(piece => piece.stretch)
+  claim every index, stretch in stretches {
+    stretch.start.side != side or any piece in result { piece.stretch == index }
   }
 
   var pieces = List<Piece>()
@@ -105,22 +133,55 @@ fn departures_of(
   scale: Scale,
   joining_distance: F64,
 ) -> List<Departure> {
-  proved require every piece in pieces { 0 <= piece.stretch < stretches.size and piece.fits(scale) }
+  proved require are_from_one_side(pieces, stretches), every piece in pieces { piece.fits(scale) }
+  claim every departure in result {
+    sums_up(departure, stretches)
+      and not departure.length.is_nan()
+      and departure.side == stretches[pieces[0].stretch].start.side
+  }
+
+  claim every piece in pieces {
+    any departure in result { departure.stretches.has(piece.stretch) }
+  }
+
+  claim are_disjoint(result)
 
   paths = pieces.map(piece => piece.path(scale))
-  labels = chain_labels(paths, scale.apply_to_length(joining_distance))
+  chains = group_by_label(chain_labels(paths, scale.apply_to_length(joining_distance)))
   shares = shares_of(pieces, scale)
-  chains = List.filled_by(pieces.size, at => at).group_by(at => labels[at])
-  chains.map((_, chain) => {
+  chains.map(chain => {
     length = scale.restore_sum(exact_sum(chain.map(at => shares[at])))
-    departure_of(chain.map(at => pieces[at].stretch), stretches, length)
+    departure_of(chain, pieces, stretches, length)
   })
 }
 
-// The indexes are in the standard order, which decides between gaps that tie.
-fn departure_of(indexes: [Int], stretches: [Stretch], length: F64) -> Departure {
-  proved require indexes.size > 0, every index in indexes { 0 <= index < stretches.size }
+// The positions that have each label.
+fn group_by_label(labels: [Int]) -> List<List<Int>> {
+  claim every group in result { is_selection(group, labels.size) }
+  claim every at in 0..labels.size {
+    any group in result { group.has(at) }
+  }
 
+  claim every i in 0..result.size {
+    every j in 0..i {
+      every at in result[i] { not result[j].has(at) }
+    }
+  }
+
+  List.filled_by(labels.size, at => at).group_by(at => labels[at]).values()
+}
+
+// The chain's pieces are in the standard order, which decides between gaps that tie.
+fn departure_of(chain: [Int], pieces: [Piece], stretches: [Stretch], length: F64) -> Departure {
+  proved require are_from_one_side(pieces, stretches), is_selection(chain, pieces.size)
+  claim sums_up(result, stretches) and identical(result.length, length)
+  claim result.side == stretches[pieces[0].stretch].start.side
+  claim every at in chain { result.stretches.has(pieces[at].stretch) }
+  claim every index in result.stretches {
+    any at in chain { pieces[at].stretch == index }
+  }
+
+  indexes = chain.map(at => pieces[at].stretch)
   Stretch { start, gap, .. } = stretches[indexes[0]]
   var worst = gap, box = Extent { low: start.point, high: start.point }
   for index in indexes {
@@ -164,4 +225,35 @@ spec fn Piece.is_part_of(self, segments: [Segment]) -> Bool {
 
 spec fn Piece.fits(self, scale: Scale) -> Bool {
   0.0 <= @from <= 1.0 and 0.0 <= @to <= 1.0 and ends_fit(scale.apply(@segment), 1.0)
+}
+
+// Each piece is a different stretch, and they're all on the same outline.
+spec fn are_from_one_side(pieces: [Piece], stretches: [Stretch]) -> Bool {
+  (every piece in pieces { 0 <= piece.stretch < stretches.size })
+    and pieces.all_distinct(piece => piece.stretch)
+    and every piece in pieces {
+      stretches[piece.stretch].start.side == stretches[pieces[0].stretch].start.side
+    }
+}
+
+// At least one position in a list of this size, and none twice.
+spec fn is_selection(positions: [Int], size: Int) -> Bool {
+  positions.size > 0
+    and positions.all_distinct(at => at)
+    and every at in positions { 0 <= at < size }
+}
+
+proof fn sides_list_each_once(first: [Departure], second: [Departure], stretches: [Stretch]) {
+  require are_disjoint(first), are_disjoint(second)
+  require every departure in first { sums_up(departure, stretches) and departure.side is :first }
+  require every departure in second { sums_up(departure, stretches) and departure.side is :second }
+  require every index, stretch in stretches {
+    if stretch.start.side is :first {
+      any departure in first { departure.stretches.has(index) }
+    } else {
+      any departure in second { departure.stretches.has(index) }
+    }
+  }
+
+  claim lists_each_once(first + second, stretches.size)
 }

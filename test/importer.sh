@@ -18,9 +18,11 @@ fn main() {
   outline = hausdorff.polyline([Point { x: 0, y: 0 }, Point { x: 5, y: 2 }])
   Console.print("{hausdorff.measure(outline, outline).worst.bounds.upper}")
   Console.print("{hausdorff.check(outline, outline + outline, 0.0).verdict}")
+  Console.print("{hausdorff.survey(outline, outline, 0.0, 0.0).departures.size}")
 }
 END
 
 stet prove
 test "$(stet run src/main.stet)" = "0
-passed"
+passed
+0"
