@@ -25,7 +25,7 @@ pub proof fn check_ignores_order_and_direction(
   }
 
   form_is_standard(first.original, first.turned, first.shuffled)
-  form_is_standard(second.original, second.turned, second.shuffled)
+  form_is_standard(second.original, second.turned, second.shuffled)  // Likewise.
   only_the_form_counts(first.original, second.original, first.shuffled, second.shuffled)
 }
 
@@ -38,6 +38,6 @@ pub proof fn measure_ignores_order_and_direction(first: Rearrangement, second: R
   }
 
   form_is_standard(first.original, first.turned, first.shuffled)
-  form_is_standard(second.original, second.turned, second.shuffled)
+  form_is_standard(second.original, second.turned, second.shuffled)  // Likewise.
   only_the_form_counts(first.original, second.original, first.shuffled, second.shuffled)
 }

@@ -123,7 +123,7 @@ fn Piece.path(self, scale: Scale) -> Segment {
 
   segment = scale.apply(@segment)
   proof segment.point_fits(@from)
-  proof segment.point_fits(@to)
+  proof segment.point_fits(@to)  // Likewise for the other end.
   Segment { start: segment.point_at(@from), end: segment.point_at(@to) }
 }
 

@@ -19,7 +19,6 @@ proof fn coordinate_fits(start: F64, end: F64, fraction: F64) {
     (end - (end - start) * (1.0 - fraction)).abs() <= 1.0
   }
 
-  step_is_at_most_half(end - start, if fraction <= 0.5 { fraction } else { 1.0 - fraction })
   half_step_fits(
     start,
     end,
@@ -29,11 +28,6 @@ proof fn coordinate_fits(start: F64, end: F64, fraction: F64) {
 
 spec fn is_at_most_half(step: F64, run: F64) -> Bool {
   0.0 <= step <= run * 0.5 or run * 0.5 <= step <= 0.0
-}
-
-proof fn step_is_at_most_half(run: F64, part: F64) {
-  require run.abs() <= 2.0, 0.0 <= part <= 0.5
-  claim is_at_most_half(run * part, run)
 }
 
 proof fn half_step_fits(start: F64, end: F64, step: F64) {
