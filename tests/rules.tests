@@ -402,6 +402,10 @@ fn expect_right_survey(outlines: Outlines, tolerance: F64, distance: F64) {
   rounding = checked_rounding(outlines, found.report.measurement)
   expect_right_chains(found, distance, rounding)
   expect_ranked(found.departures)
+  if found.departures.first() is some(top) {
+    expect top.gap.bounds.upper >= found.report.measurement.worst.bounds.lower
+  }
+
   for departure in found.departures {
     own = departure.stretches.map(index => found.report.stretches[index])
     expect_sums_up(departure, own)
