@@ -3,7 +3,7 @@
 A Stet package that finds the worst gap between two outlines, such as a trace and its original.
 That's their Hausdorff distance: the farthest that any point of either is from the other, even in
 the middle of an edge. It gives tight bounds, two witness points, a verdict on your tolerance, and
-the stretches that stray beyond it.
+the stretches that stray beyond it. It can also join those into places to mend, worst first.
 
 ## Using it
 
@@ -43,6 +43,7 @@ may cross, repeat or be single points, and needn't join up.
 |-|-|
 | `measure(first, second)` | `Measurement { worst, from_first, from_second, rounding }`. `worst` is the larger of the two one-way gaps. |
 | `check(first, second, tolerance)` | `Report { verdict, measurement, stretches }` |
+| `survey(first, second, tolerance, joining_distance)` | `Survey { report, departures, first, second }`: that same report, the places to mend, and each outline's `Totals` |
 | `polyline(points)`, `polygon(points)` | The segments of an open or a closed outline |
 
 | Type | Holds |
@@ -50,9 +51,53 @@ may cross, repeat or be single points, and needn't join up.
 | `Gap { bounds, farthest, nearest }` | `bounds.lower` and `bounds.upper`, and the witnesses: the worst spot, and its nearest spot on the other outline |
 | `Spot { side, segment, fraction, point }` | `:first` or `:second`, an index in that list, how far along that segment from 0 to 1, and the point |
 | `Stretch { start, end, gap }` | Two spots on one segment, and the worst gap between them |
+| `Departure { side, stretches, gap, length, box }` | Ascending indexes in the report's stretches, the worst of their gaps, the sum of their lengths, and the smallest upright box around their ends, as `Extent { low, high }` |
+| `Totals { whole, stray }` | An outline's length, and the sum of its departures' lengths |
 
-`measure` and `check` fail with `InvalidInput` for an empty outline, a coordinate that isn't finite,
-or a tolerance that's negative or a NaN.
+`measure`, `check` and `survey` fail with `InvalidInput` for an empty outline, a coordinate that
+isn't finite, or a tolerance or joining distance that's negative or a NaN.
+
+## Finding the places to mend
+
+A check lists stretches segment by segment. `survey` joins them into departures, and ranks those.
+
+```stet
+import local/hausdorff { Point }
+
+fn show(point: Point) -> Text { "({point.x.to_fixed(2)}, {point.y.to_fixed(2)})" }
+
+fn main() {
+  original = hausdorff.polyline([Point { x: 0, y: 0 }, Point { x: 5, y: 2 }, Point { x: 10, y: 0 }])
+  simplified = hausdorff.polyline([Point { x: 0, y: 0 }, Point { x: 10, y: 0 }])
+
+  found = hausdorff.survey(original, simplified, tolerance: 1.5, joining_distance: 0.0)
+  for departure in found.departures {
+    gap = departure.gap.bounds.upper.to_fixed(2)
+    box = "{show(departure.box.low)} to {show(departure.box.high)}"
+    Console.print("{departure.side} outline, stretches {departure.stretches}: {gap} off, in {box}")
+  }
+
+  totals = found.first
+  Console.print("{totals.stray.to_fixed(2)} of the original's {totals.whole.to_fixed(2)} strays")
+}
+```
+
+```text
+first outline, stretches [0, 1]: 2.00 off, in (3.75, 1.50) to (6.25, 2.00)
+second outline, stretches [2]: 1.86 off, in (4.04, 0.00) to (5.96, 0.00)
+2.69 of the original's 10.77 strays
+```
+
+- **Joining.** Two stretches of one outline are neighbors if they come within the joining distance,
+  which at 0 means that they touch or cross. It may be infinite. Rounding may also join two that are
+  up to `rounding` farther apart. A departure is all the stretches that a chain of neighbors links.
+- **Order.** The highest upper bound comes first. Among equals the first outline's departures do,
+  and then the longer.
+- **Lengths.** The spaces between stretches don't count. A repeated segment counts once, though each
+  copy's stretches are listed, and different segments that overlap each count. A length may be off
+  by `rounding` for each piece summed, plus one part in a billion.
+
+A check that passes or is undecided has no departures, and stray lengths of 0.
 
 ## Rounding and verdicts
 
@@ -86,9 +131,15 @@ Some outlines are much slower, and their time can grow with the square of their 
 A check that fails takes longer still, since every crossing can start a new stretch. With a
 tolerance of 0, those 1,000 lines each way have two million, and take 24 seconds.
 
+At any joining distance, `survey` takes up to about 3 times as long as `check` on the curves,
+hatching and waveform in test/large_surveys.stet. That's up to 4 seconds with 200,000 to 300,000
+stretches, and 45 seconds and 1.7 GB with ten times as many. It adds most where the check has least
+to do. Against a single segment, a spiral of 300 turns takes 5 times as long as its check, and 300
+long lines among 200,000 points take 7 times as long.
+
 ## What's proved, and what's tested
 
-These are proved for every call of `measure` and `check`:
+These are proved for every call of `measure` and `check`, and so hold of a survey's report too:
 - It ends, and doesn't panic, given enough memory. `stet add` still warns of two loops, because it
   doesn't run the proofs that show that they end. `stet prove deps` does. A program that itself
   says `must not panic` or `must terminate` can't reuse these proofs, and so fails `stet prove`. One
@@ -107,6 +158,16 @@ These are proved for every call of `measure` and `check`:
 - A stretch's two ends and its worst point name the same segment, and are in order along it. They
   and all witnesses are at their stated fractions of the segments that they name. That's worked out
   on coordinates that are scaled to between -1 and 1, to within an eighth of `rounding`.
+
+These are proved for every call of `survey`:
+- It ends and doesn't panic, as above. It refuses exactly what's listed above, with the tolerance's
+  fault first, then the joining distance's, and then the outlines'.
+- Its report is the one that `check` returns.
+- Every stretch is in exactly one departure. Which stretches share one is only tested.
+- A departure has at least one stretch. They're all on its outline and in ascending order, and its
+  gap is that of one with the highest upper bound.
+- The departures are in the order that's given above, going by the lengths that they state.
+- A stray length is never more than the whole length, because it's capped at that.
 
 **That the true distance is between the bounds is proved only in part.** The proofs show that the
 searches discard nothing without a reason, going by distances as the package computes them. They
@@ -134,5 +195,10 @@ These are only tested:
 - That the search for stretches is given the right outlines and tolerance, that each span it finds
   becomes a stretch, and that the stretches are listed in order.
 - That reordering or reversing segments doesn't move the stretches.
+- That two stretches share a departure exactly when a chain of neighbors links them, give or take
+  `rounding`. The judges are the exact model, and a comparison of every pair.
+- That the lengths, totals and boxes are right, and that the first departure has the worst gap.
+- That reordering or reversing segments changes no bit of the totals, or of the departures' order,
+  lengths, boxes, bounds or witness points.
 - That scaling back undoes scaling.
 - What `polyline` and `polygon` return, and the speed.

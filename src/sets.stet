@@ -14,11 +14,12 @@ pub fn Sets.find(edit self, number: Int) -> Int {
   claim 0 <= result <= number and @parents.size == old @parents.size
 
   var at = number
-  while @parents[at] != at {
+  while @parents[at] < at {
     decreases at
 
-    @parents[at] = @parents[@parents[at]]
-    at = @parents[at]
+    parent = @parents[at]
+    @parents[at] = @parents[parent]
+    at = parent
   }
 
   at
