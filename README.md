@@ -202,3 +202,5 @@ These are only tested:
   lengths, boxes, bounds or witness points.
 - That scaling back undoes scaling.
 - What `polyline` and `polygon` return, and the speed.
+- That a program can add the package and pass `stet prove`. That's `sh slow/importer.sh`, which
+  `stet test` doesn't run.

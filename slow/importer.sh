@@ -1,5 +1,6 @@
 #!/bin/sh
 # A program that adds the package is told of no panic or unproved guard, and passes `stet prove`.
+# With nothing cached it takes over a minute, so the gate leaves it out. Run it from the top folder.
 set -eu
 
 package=$PWD
