@@ -10,6 +10,7 @@ must terminate
 import ./src/bounds { is_above }
 import ./src/geometry { all_fit, nearest_fraction }
 import ./src/outline { Outline, lists_all }
+import ./src/pauses { without_pauses }
 import ./src/probe { Sample, Span, fraction_of, fractions_keep_order }
 import ./src/scale { Scale }
 import ./src/scene { Scene, is_scaled_from }
@@ -55,6 +56,8 @@ pub data Stretch { start: Spot, end: Spot, gap: Gap }
 
 // There are stretches exactly when the verdict is `:failed`. They're in order of side, segment and
 // fraction, and hold every point that's more than `measurement.rounding` beyond the tolerance.
+// A pause, whose two ends are the same point, has no stretch if a segment of its outline that has a
+// length ends there. At any other point, one stretch stands for all of the pauses.
 pub data Report { verdict: Verdict, measurement: Measurement, stretches: List<Stretch> }
 
 // A box with upright sides, from its lowest x and y to its highest.
@@ -174,7 +177,8 @@ pub fn check(first: [Segment], second: [Segment], tolerance: F64) -> Report fail
   verdict = measurement.worst.bounds.verdict(tolerance)
   if verdict is not :failed { return Report { verdict, measurement, stretches: [] } }
 
-  stretches = comparison.stretches(:first, tolerance) + comparison.stretches(:second, tolerance)
+  stretches = without_pauses(comparison.stretches(:first, tolerance), first)
+    + without_pauses(comparison.stretches(:second, tolerance), second)
   Report { verdict, measurement, stretches: at_least_the_worst(stretches, measurement.worst) }
 }
 

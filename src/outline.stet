@@ -106,11 +106,11 @@ fn sorted_entries(segments: [Segment]) -> List<Entry> {
 }
 
 // Coordinates as whole numbers in the same order, so that keys only tie if they're the same.
-type PointKey = (u64, u64)
+pub type PointKey = (u64, u64)
 type SegmentKey = (PointKey, PointKey)
 
 // Adding 0 turns -0 into 0, which is the same place.
-fn point_key(point: Point) -> PointKey {
+pub fn point_key(point: Point) -> PointKey {
   claim if fits(point, F64.max_value()) { point_of(result) == point }
 
   ((point.x + 0.0).ordered_bits(), (point.y + 0.0).ordered_bits())

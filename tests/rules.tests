@@ -3,7 +3,8 @@
 import graph { UnionFind }
 import random { Rng }
 import ../hausdorff {
-  Departure, Gap, Measurement, Report, Segment, Side, Spot, Stretch, Survey, check, measure, survey,
+  Departure, Gap, Measurement, Point, Report, Segment, Side, Spot, Stretch, Survey, check, measure,
+  survey,
 }
 import ../src/geometry { closest_approach }
 import ./exact { Part, is_beyond, is_within }
@@ -120,10 +121,37 @@ fn expect_stretches_stray(outlines: Outlines, report: Report, tolerance: F64) {
   }
 }
 
-// The parts of one side that are in no stretch.
+fn has_length(segment: Segment) -> Bool {
+  segment.start.x != segment.end.x or segment.start.y != segment.end.y
+}
+
+// Whether one of a side's stretches runs right to an end of its segment that's at this point.
+fn is_shown(outlines: Outlines, side: Side, stretches: [Stretch], point: Point) -> Bool {
+  stretches.filter(stretch => stretch.start.side == side).any(stretch => {
+    Segment { start, end } = outlines.on(side)[stretch.start.segment]
+    (stretch.start.fraction == 0.0 and start == point)
+      or (stretch.end.fraction == 1.0 and end == point)
+  })
+}
+
+// A pause only has a stretch where no line ends, and no other pause has one.
+fn expect_pauses_left_out(outlines: Outlines, stretches: [Stretch]) {
+  for at, stretch in stretches {
+    Spot { side, segment: index, .. } = stretch.start
+    segment = outlines.on(side)[index]
+    if has_length(segment) { continue }
+    point = segment.start
+    expect not outlines.on(side)
+      .any(other => has_length(other) and (other.start == point or other.end == point))
+    expect not is_shown(outlines, side, stretches[..at], point)
+  }
+}
+
+// The parts of one side that are in no stretch. A pause is in any stretch that has its point.
 fn unlisted_parts(outlines: Outlines, side: Side, stretches: [Stretch]) -> List<Part> {
   var parts = List<Part>()
   for index, segment in outlines.on(side) {
+    if not has_length(segment) and is_shown(outlines, side, stretches, segment.start) { continue }
     var from = 0.0
     for stretch in stretches {
       if stretch.start.side != side or stretch.start.segment != index { continue }
@@ -143,6 +171,7 @@ fn expect_right_stretches(outlines: Outlines, tolerance: F64) {
   report = check(outlines.first, outlines.second, tolerance)
   expect report.stretches.is_empty() == (report.verdict is not :failed)
   expect_stretches_stray(outlines, report, tolerance)
+  expect_pauses_left_out(outlines, report.stretches)
 
   allowance = checked_rounding(outlines, report.measurement) * match report.verdict {
     :passed => 0.0

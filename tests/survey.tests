@@ -1,28 +1,10 @@
 // Surveys whose answers were worked out by hand.
 
-import ../hausdorff {
-  Departure, InvalidInput, Point, Side, Totals, check, polygon, polyline, survey,
-}
+import ../hausdorff { InvalidInput, Side, Totals, check, polygon, polyline, survey }
+import ./answers { expect_departure, has_lengths, is_at, points }
 import ./shapes { dot, line }
 
 const road = [line(0.0, 0.0, 10.0, 0.0)]
-
-fn points(pairs: [(F64, F64)]) -> List<Point> { pairs.map(((x, y)) => Point { x, y }) }
-
-// The answers are given to four decimal places.
-fn is_about(found: F64, expected: F64) -> Bool { (found - expected).abs() <= 0.00005 }
-
-fn has_lengths(totals: Totals, whole: F64, stray: F64) -> Bool {
-  is_about(totals.whole, whole) and is_about(totals.stray, stray)
-}
-
-fn is_at(point: Point, x: F64, y: F64) -> Bool { is_about(point.x, x) and is_about(point.y, y) }
-
-fn expect_departure(departure: Departure, side: Side, stretches: [Int], gap: F64, length: F64) {
-  expect departure.side == side and departure.stretches == stretches
-  expect is_about(departure.gap.bounds.lower, gap) and is_about(departure.gap.bounds.upper, gap)
-  expect is_about(departure.length, length)
-}
 
 test "a bump strays from a straight line, and the line from the bump" {
   bump = polyline(points([(0.0, 0.0), (5.0, 2.0), (10.0, 0.0)]))
