@@ -116,3 +116,10 @@ test "a point is a lone one unless it's exactly at the end of a line" {
   point = dot(5.0, each(3.0, 4.0.nextafter(9.0)))
   expect listed(surveyed([line(5.0, 0.0, 5.0, 4.0), point, point], road)) == [0, 1]
 }
+
+// All of the line is within rounding of the road, so it may be listed or not. See NOTES.md.
+test "a line keeps a stretch that rounding only gives it because of a pause" {
+  outline = [line(0.0, 1.0.ldexp(-42), 10.0, 5e-13), dot(5.0, 3.0)]
+  expect listed(surveyed(outline, road, 0.0)) == [1]
+  expect listed(surveyed(outline, road + [dot(0.0, 0.0)], 0.0)) == [0, 1]
+}

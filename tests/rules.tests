@@ -4,11 +4,11 @@ import graph { UnionFind }
 import random { Rng }
 import ../hausdorff {
   Departure, Gap, Measurement, Point, Report, Segment, Side, Spot, Stretch, Survey, check, measure,
-  survey,
+  polyline, survey,
 }
 import ../src/geometry { closest_approach }
 import ./exact { Part, is_beyond, is_within }
-import ./shapes { Layout, dot, random_segments }
+import ./shapes { Layout, dot, random_point, random_segments }
 
 table Magnitude     | factor: F64 {
   ordinary          | 1.0
@@ -542,4 +542,55 @@ test "order and direction change no bit of the departures or the totals" (
   distance = joining_for(edit rng, joining, check(first, second, tolerance), magnitude)
   after = survey(rearranged(edit rng, first), rearranged(edit rng, second), tolerance, distance)
   expect bits_of(survey(first, second, tolerance, distance)) == bits_of(after)
+}
+
+// The points that a pen passes through, and the same with some of them given several times.
+data Stroke { plain: List<Point>, rested: List<Point> }
+
+fn random_stroke(edit rng: Rng, layout: Layout, magnitude: Magnitude) -> Stroke {
+  plain = List.filled_by(1 + rng.below(6), _ => random_point(edit rng, layout) * magnitude.factor)
+  Stroke { plain, rested: plain.flat_map(point => List.filled(1 + rng.below(3), point)) }
+}
+
+fn outlines_with_pauses(edit rng: Rng, layout: Layout, magnitude: Magnitude) -> Outlines {
+  first = random_stroke(edit rng, layout, magnitude)
+  second = random_stroke(edit rng, layout, magnitude)
+  Outlines {
+    first: rearranged(edit rng, polyline(first.rested)),
+    second: rearranged(edit rng, polyline(second.rested)),
+  }
+}
+
+test "strokes with pauses are checked and surveyed rightly, in any order" (
+  seed: u32,
+  layout: Layout,
+  magnitude: Magnitude,
+  kind: Tolerance,
+  joining: Joining,
+) {
+  var rng = random.new(seed)
+  outlines = outlines_with_pauses(edit rng, layout, magnitude)
+  Outlines { first, second } = outlines
+  tolerance = tolerance_for(edit rng, kind, measure(first, second), magnitude)
+  distance = joining_for(edit rng, joining, check(first, second, tolerance), magnitude)
+  expect_right_stretches(outlines, tolerance)
+  expect_right_survey(outlines, tolerance, distance)
+
+  after = survey(rearranged(edit rng, first), rearranged(edit rng, second), tolerance, distance)
+  expect bits_of(survey(first, second, tolerance, distance)) == bits_of(after)
+}
+
+// The other layouts and tolerances put distances within rounding of the tolerance, where the ticket
+// asks for two things that clash (NOTES.md). The test above covers those, and pauses.tests has one.
+test "a pen that rests gives as many stretches as one that doesn't" (seed: u32) {
+  var rng = random.new(seed)
+  for layout in [Layout.scattered, Layout.grid] {
+    first = random_stroke(edit rng, layout, :ordinary)
+    second = random_stroke(edit rng, layout, :ordinary)
+    for tolerance in [0.0, 0.25, rng.float()] {
+      plain = check(polyline(first.plain), polyline(second.plain), tolerance)
+      rested = check(polyline(first.rested), polyline(second.rested), tolerance)
+      expect rested.stretches.size == plain.stretches.size
+    }
+  }
 }
