@@ -154,6 +154,21 @@ fn diameters(count: Size) -> Case {
   }
 }
 
+// The pen rests at the tip of a bump, and again at a point where it draws nothing.
+fn long_rests(count: Size) -> Case {
+  (start, end) = (Point { x: 0.0, y: 0.0 }, Point { x: 10.0, y: 0.0 })
+  tip = List.filled(count / 2, Point { x: 5.0, y: 2.0 })
+  tap = List.filled(count / 2, Point { x: 9.0, y: -1.75 })
+  Case {
+    name: "long rests",
+    first: polyline([start] + tip + [end]) + polyline(tap),
+    second: [Segment { start, end }],
+    tolerance: 1.5,
+    distance: 2.0,
+    stretches: 4,
+  }
+}
+
 fn run(case: Case, time_limit: Duration) {
   start = Clock.monotonic()
   report = hausdorff.check(case.first, case.second, case.tolerance)
@@ -182,4 +197,5 @@ fn main() {
   run(repeated_segment(count), time_limit)
   run(waveform(count), time_limit)
   run(diameters(count), time_limit)
+  run(long_rests(count), time_limit)
 }

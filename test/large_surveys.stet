@@ -21,9 +21,10 @@ fn line(x1: F64, y1: F64, x2: F64, y2: F64) -> Segment {
   Segment { start: Point { x: x1, y: y1 }, end: Point { x: x2, y: y2 } }
 }
 
-fn circle(count: Size, radius: F64) -> List<Segment> {
-  polygon(List.filled_by(count, i => {
-    angle = tau * F64(i) / F64(count)
+// Each corner is given this many `times` in a row.
+fn circle(count: Size, radius: F64, times: Size = 1) -> List<Segment> {
+  polygon(List.filled_by(count * times, i => {
+    angle = tau * F64(i / times) / F64(count)
     Point { x: angle.cos(), y: angle.sin() } * radius
   }))
 }
@@ -60,9 +61,9 @@ fn run(case: Case, trials: [(F64, Int)], is_right: fn(Survey) -> Bool) {
 }
 
 // With 100,000 edges, the lengths are 6283.1853 and 6302.0349.
-fn two_circles(count: Size) {
-  (first, second) = (circle(count, 1000.0), circle(count, 1003.0))
-  case = Case { name: "two circles", first, second, tolerance: 1.0 }
+fn two_circles(name: Str, count: Size, times: Size) {
+  (first, second) = (circle(count, 1000.0, times), circle(count, 1003.0))
+  case = Case { name, first, second, tolerance: 1.0 }
   run(case, [(0.0, 2), (50.0, 2), (infinity, 2)], found => {
     found.report.stretches.size == 2 * count
       and found.departures[0].side != found.departures[1].side
@@ -125,7 +126,8 @@ data NotACount {}
 
 fn main() {
   count = if Env.args() is [argument] { argument.to_int() else fail NotACount {} } else { 100_000 }
-  two_circles(count)
+  two_circles("two circles", count, times: 1)
+  two_circles("two circles, one with pauses", count, times: 3)
   speck_in_a_circle(count)
   cut_hatching(count)
   cross_hatching(count)
