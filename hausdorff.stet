@@ -10,7 +10,7 @@ must terminate
 import ./src/bounds { is_above }
 import ./src/geometry { all_fit, nearest_fraction }
 import ./src/outline { Outline, lists_all }
-import ./src/pauses { without_pauses }
+import ./src/pauses { is_at_a_line_end, without_pauses }
 import ./src/probe { Sample, Span, fraction_of, fractions_keep_order }
 import ./src/scale { Scale }
 import ./src/scene { Scene, is_scaled_from }
@@ -171,12 +171,22 @@ pub fn check(first: [Segment], second: [Segment], tolerance: F64) -> Report fail
     }
   }
 
+  // A stroke's pause is never listed, unless it's the worst point and no stretch was found.
+  claim if succeeds {
+    identical(result.stretches, at_least_the_worst([], result.measurement.worst))
+      or every stretch in result.stretches {
+        segments = if stretch.start.side is :first { first } else { second }
+        not is_at_a_line_end(segments[stretch.start.segment], segments)
+      }
+  }
+
   if not is_distance(tolerance) { fail :bad_tolerance }
   comparison = Comparison(first, second)
   measurement = comparison.measurement()
   verdict = measurement.worst.bounds.verdict(tolerance)
   if verdict is not :failed { return Report { verdict, measurement, stretches: [] } }
 
+  // allow(slow-guard): one more pass over the segments and stretches is nothing beside the search.
   stretches = without_pauses(comparison.stretches(:first, tolerance), first)
     + without_pauses(comparison.stretches(:second, tolerance), second)
   Report { verdict, measurement, stretches: at_least_the_worst(stretches, measurement.worst) }
@@ -280,7 +290,8 @@ fn Comparison.measurement(self) -> Measurement {
 fn Comparison.stretches(self, side: Side, tolerance: F64) -> List<Stretch> {
   proved require tolerance >= 0.0
   claim every stretch in result {
-    names_its_segment(stretch, @first.given, @second.given, @scene.scale)
+    stretch.start.side == side
+      and names_its_segment(stretch, @first.given, @second.given, @scene.scale)
   }
 
   var stretches = @scene.strays(side, tolerance).map(span => @stretch(side, span))

@@ -31,7 +31,7 @@ pub proof fn Outline.forms_compare(self, other: Outline) {
   }
 }
 
-proof fn keys_match_points(a: Point, b: Point) {
+pub proof fn keys_match_points(a: Point, b: Point) {
   require fits(a, F64.max_value()), fits(b, F64.max_value())
   claim (a == b) == (point_key(a) == point_key(b))
 
