@@ -12,11 +12,15 @@ import ./outline { PointKey, keys_match_points, point_key }
 pub fn without_pauses(take stretches: List<Stretch>, segments: [Segment]) -> List<Stretch> {
   require segments.all(segment => segment.start.is_finite() and segment.end.is_finite())
   require stretches.all(stretch => 0 <= stretch.start.segment < segments.size)
+
+  // Nothing is added, and every segment that has a length keeps its stretches.
   claim every stretch in result {
     any given in old stretches { identical(stretch, given) }
   }
 
   claim identical(on_lines(result, segments), on_lines(old stretches, segments))
+
+  // No pause is listed where a line ends, or where another pause is.
   claim every stretch in result {
     not is_at_a_line_end(segments[stretch.start.segment], segments)
   }
@@ -37,6 +41,7 @@ pub fn without_pauses(take stretches: List<Stretch>, segments: [Segment]) -> Lis
 
   if not stretches.any(stretch => is_pause(segments[stretch.start.segment])) { return stretches }
 
+  // Comparing keys is the same as comparing points.
   prove every a in segments {
     every b in segments {
       (a.start == b.start) == (point_key(a.start) == point_key(b.start))
@@ -44,7 +49,7 @@ pub fn without_pauses(take stretches: List<Stretch>, segments: [Segment]) -> Lis
     }
   } by {
     keys_match_points(a.start, b.start)
-    keys_match_points(a.start, b.end)
+    keys_match_points(a.start, b.end)  // Likewise for the other end.
   }
 
   var shown = line_ends(segments), kept = List<Stretch>()
