@@ -57,6 +57,22 @@ may cross, repeat or be single points, and needn't join up.
 `measure`, `check` and `survey` fail with `InvalidInput` for an empty outline, a coordinate that
 isn't finite, or a tolerance or joining distance that's negative or a NaN.
 
+## Pauses
+
+A pen or a logger that stands still gives the same point again and again. Each repeat makes a pause:
+a segment whose two ends are exactly the same point. One with any length at all isn't a pause. You
+needn't clean pauses out, for `check` or for `survey`.
+
+- **A stroke's pauses have no stretches.** Those are the pauses at an end of a segment that has a
+  length, in the same outline, wherever they come in the list. That segment shows the place.
+- **A lone point that strays has one stretch,** however often it's given, so that it isn't missed.
+  That's a pause anywhere else, even partway along a segment.
+- **Pauses still count** in the segment numbers, which are places in your list, and in the verdict
+  and the measurement. So a witness may name one.
+
+So resting at a corner or an end of a line adds no stretches. The exception is where a distance is
+within rounding of the tolerance. There a pause can tip the verdict, or how a line is cut up.
+
 ## Finding the places to mend
 
 A check lists stretches segment by segment. `survey` joins them into departures, and ranks those.
@@ -94,8 +110,8 @@ second outline, stretches [2]: 1.86 off, in (4.04, 0.00) to (5.96, 0.00)
 - **Order.** The highest upper bound comes first. Among equals the first outline's departures do,
   and then the longer.
 - **Lengths.** The spaces between stretches don't count. A repeated segment counts once, though each
-  copy's stretches are listed, and different segments that overlap each count. A length may be off
-  by `rounding` for each piece summed, plus one part in a billion.
+  copy's stretches are listed if it isn't a pause, and different segments that overlap each count. A
+  length may be off by `rounding` for each piece summed, plus one part in a billion.
 
 A check that passes or is undecided has no departures, and stray lengths of 0.
 
@@ -112,7 +128,8 @@ size. Two lists of the same segments are exactly 0 apart, however often either r
 | `:undecided` | Otherwise, as when the distance equals the tolerance | None. The witnesses show the place. |
 
 Every point of a stretch is beyond the tolerance, and a failed check lists every point that's more
-than `rounding` beyond it. A departure that runs over several segments has a stretch on each.
+than `rounding` beyond it. A departure that runs over several segments has a stretch on each
+that has a length.
 
 ## Speed
 
@@ -158,6 +175,10 @@ These are proved for every call of `measure` and `check`, and so hold of a surve
 - A stretch's two ends and its worst point name the same segment, and are in order along it. They
   and all witnesses are at their stated fractions of the segments that they name. That's worked out
   on coordinates that are scaled to between -1 and 1, to within an eighth of `rounding`.
+- No stretch is on a stroke's pause, unless it's that worst point, listed alone.
+- The step that leaves pauses out keeps the stretches of every segment that has a length, unchanged
+  and in order. Of those on each lone point, it keeps exactly one. That it's given the right
+  stretches, and that all that it keeps are listed, is only tested.
 
 These are proved for every call of `survey`:
 - It ends and doesn't panic, as above. It refuses exactly what's listed above, with the tolerance's
@@ -193,7 +214,9 @@ These are only tested:
   a model in exact arithmetic (tests/exact.tests), on random outlines with ties, slivers, and huge
   and tiny coordinates, and on flawed copies of them.
 - That the search for stretches is given the right outlines and tolerance, that each span it finds
-  becomes a stretch, and that the stretches are listed in order.
+  becomes a stretch before pauses are left out, and that the stretches are listed in order.
+- That a stroke with pauses has as many stretches as one without, where no distance is within
+  rounding of the tolerance.
 - That reordering or reversing segments doesn't move the stretches.
 - That two stretches share a departure exactly when a chain of neighbors links them, give or take
   `rounding`. The judges are the exact model, and a comparison of every pair.
