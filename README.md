@@ -156,74 +156,92 @@ long lines among 200,000 points take 7 times as long.
 
 ## What's proved, and what's tested
 
-These are proved for every call of `measure` and `check`, and so hold of a survey's report too:
-- It ends, and doesn't panic, given enough memory. `stet add` still warns of two loops, because it
-  doesn't run the proofs that show that they end. `stet prove deps` does. A program that itself
-  says `must not panic` or `must terminate` can't reuse these proofs, and so fails `stet prove`. One
-  that says `must only panic explicitly` passes.
-- Exactly the inputs that are listed above are refused, with the first fault that they have.
-- Reordering or reversing the segments of either outline changes neither the verdict nor any bit of
-  the measurement's bounds, witness points or `rounding` (proved.stet).
+**That the true distance is between the bounds is proved only in part.** So is the promise that the
+stretches are exactly what strays. The proofs go by distances as the package computes them, and only
+tests compare those with true distances.
+
+### Proved for `measure` and `check`
+
+These hold of a survey's report too.
+- Every call ends, and doesn't panic, given enough memory.
+- Empty outlines, coordinates that aren't finite, and a negative or NaN tolerance are refused, and
+  nothing else is. The fault named is the tolerance's, or else the earliest in the first outline, or
+  else in the second.
+- Reordering or reversing segments changes neither the verdict nor any bit of the measurement's
+  bounds, witness points or `rounding`.
 - A check passes exactly when the upper bound is within the tolerance, and fails exactly when the
   lower bound is beyond it. Its measurement is the one that `measure` returns.
 - `worst` is one of the two one-way gaps, and neither has a higher upper bound. It's `from_first` if
   they have the same bounds.
-- The worst gap's upper bound is 0 exactly when both outlines list the same segments.
+- The worst gap's upper bound is 0 exactly when both outlines list the same segments. Pauses count
+  as segments here, so if only one outline rests at some point, a tolerance of 0 isn't passed.
 - `rounding` is at most 1.2e-13 of the largest coordinate's size, or of 2.2e-308 if that's more.
-- A check lists stretches exactly when it fails. If its search found none, it would list the worst
-  point alone. That the search always finds one is only tested.
-- A stretch's two ends and its worst point name the same segment, and are in order along it. They
-  and all witnesses are at their stated fractions of the segments that they name. That's worked out
-  on coordinates that are scaled to between -1 and 1, to within an eighth of `rounding`.
-- No stretch is on a stroke's pause, unless it's that worst point, listed alone.
-- The step that leaves pauses out keeps the stretches of every segment that has a length, unchanged
-  and in order. Of those on each lone point, it keeps exactly one. That it's given the right
-  stretches, and that all that it keeps are listed, is only tested.
+- A stretch's start, farthest witness and end are on one segment, in that order.
+- Every spot is at its stated fraction of the segment that it names, give or take an eighth of
+  `rounding` in each coordinate.
+- A check lists stretches exactly when it fails, and none is on a stroke's pause. If the search
+  found no stretch, the check would list the worst point alone, even on a pause. That it never needs
+  to is only tested.
+- The step that leaves pauses out keeps all the stretches of segments that have a length, unchanged
+  and in order. Of a lone point's stretches, it keeps exactly one.
 
-These are proved for every call of `survey`:
-- It ends and doesn't panic, as above. It refuses exactly what's listed above, with the tolerance's
-  fault first, then the joining distance's, and then the outlines'.
+### Proved for `survey`
+
+- Every call ends and doesn't panic, given enough memory.
+- It refuses what `check` does, and a negative or NaN joining distance, and nothing else. That fault
+  comes after the tolerance's, and before the outlines'.
 - Its report is the one that `check` returns.
-- Every stretch is in exactly one departure. Which stretches share one is only tested.
+- Every stretch is in exactly one departure.
 - A departure has at least one stretch. They're all on its outline and in ascending order, and its
   gap is that of one with the highest upper bound.
-- The departures are in the order that's given above, going by the lengths that they state.
+- The departures are in order of upper bound, then outline, and then length, going by the bounds and
+  lengths that they state.
 - A stray length is never more than the whole length, because it's capped at that.
 
-**That the true distance is between the bounds is proved only in part.** The proofs show that the
-searches discard nothing without a reason, going by distances as the package computes them. They
-cover each of 2^53 + 1 evenly spaced places on every segment.
-- **No discarded piece holds the answer.** Unless the outlines match exactly, each place lies
-  between two places whose distances to one and the same segment of the other outline are at most a
-  quarter of `rounding` above the distance found. The bounds leave room for that.
-- **No skipped node holds a nearer segment.** The index has every segment. Give or take 1/128 of
-  `rounding`, a lookup's answer is 0, or each segment is no nearer than that answer, or has both
-  ends in a capsule that's no nearer.
-- **The search for stretches drops nothing that strays.** Each place is in a span that it finds, or
-  between two places that are within the tolerance of one segment, give or take 5/8 of `rounding`.
-  A span that it finds is beyond the tolerance from every segment, or from a capsule around it,
-  unless two computed distances for one place differ by 3/8 of `rounding`.
+### Proved in part
 
-The step from there to true distances isn't proved. It takes two facts of geometry (the distance to
-a segment is convex, and the triangle inequality), and error bounds for the distances in
-src/geometry.stet, which are worked out by hand in its comments and tested.
+The searches save time by skipping most of each outline. It's proved that they have a reason for
+each skip, at 2^53 + 1 evenly spaced places along every segment.
+- **Finding the worst gap.** Unless the outlines list the same segments, each place lies between two
+  places that are both close to one segment of the other outline. Close means no farther than the
+  gap found, plus a quarter of `rounding`. The bounds leave room for that.
+- **Finding the nearest segment.** A segment is only skipped if a shape that encloses it is no
+  nearer than the answer, or if the answer is 0, give or take 1/128 of `rounding`.
+- **Finding what strays.** A place is only left out if it lies between two places that are both
+  within the tolerance of one segment, give or take 5/8 of `rounding`. A part is only included if
+  every segment of the other outline, or a shape that encloses it, is beyond the tolerance. The
+  exception is if two computed distances for one place differ by 3/8 of `rounding`.
 
-These are only tested:
-- The whole promise, in true distances: that the distance is between the bounds, that the bounds are
-  tight, that the witnesses are that far apart, and that the stretches are what strays. The judge is
-  a model in exact arithmetic (tests/exact.tests), on random outlines with ties, slivers, and huge
-  and tiny coordinates, and on flawed copies of them.
-- That the search for stretches is given the right outlines and tolerance, that each span it finds
-  becomes a stretch before pauses are left out, and that the stretches are listed in order.
+Getting from there to true distances takes three things that aren't proved: that the distance to a
+segment is convex, the triangle inequality, and limits on the error in each computed distance. Those
+limits are worked out by hand in the comments of src/geometry.stet, and tested.
+
+### Only tested
+
+- That the true distance is between the bounds, that the bounds are tight, that the witnesses are
+  that far apart, and that the stretches are what strays. The judge is a model in exact arithmetic
+  (tests/exact.tests), on random outlines with ties, slivers, and huge and tiny coordinates, and on
+  flawed copies of them.
+- That a stretch's gap is the worst on that stretch. The departures' gaps and order rest on this, as
+  does the first departure's showing the worst place.
+- The code around the search for what strays: that it passes in the right outlines and tolerance,
+  and lists everything that's found, in order, apart from the pauses that are left out. So it's only
+  tested that a lone point that strays reaches the report.
 - That a stroke with pauses has as many stretches as one without, where no distance is within
   rounding of the tolerance.
-- That reordering or reversing segments doesn't move the stretches.
 - That two stretches share a departure exactly when a chain of neighbors links them, give or take
   `rounding`. The judges are the exact model, and a comparison of every pair.
-- That the lengths, totals and boxes are right, and that the first departure has the worst gap.
-- That reordering or reversing segments changes no bit of the totals, or of the departures' order,
-  lengths, boxes, bounds or witness points.
-- That scaling back undoes scaling.
+- That the lengths, totals and boxes are right.
+- That reordering or reversing segments doesn't move the stretches, and changes no bit of the
+  totals, or of the departures' order, lengths, boxes, bounds or witness points.
+- That answers come back in your units. The package works on coordinates that it has scaled to
+  between -1 and 1, and the proofs about spots and distances go by those.
 - What `polyline` and `polygon` return, and the speed.
-- That a program can add the package and pass `stet prove`. That's `sh slow/importer.sh`, which
-  `stet test` doesn't run.
+
+### Proving a program that uses the package
+
+`stet add` warns of two loops that may not end, because it doesn't run the proofs that they do.
+`stet prove deps` runs those. A program that says `must not panic` or `must terminate` can't reuse
+the package's proofs, and so fails `stet prove`. One that says `must only panic explicitly` passes.
+That a program can add the package and pass is tested by `sh slow/importer.sh`, which `stet test`
+doesn't run.
