@@ -92,3 +92,52 @@ test "a lookup has only a few nodes to open on each level" (seed: u32) {
   median = counts.sorted()[50]
   expect median <= 8 * levels
 }
+
+// Drawings whose strokes end flush, so that from beyond their ends a great many are nearly nearest.
+type Flush = clipped_noise | tone | square_wave | comb
+
+fn draw_flush(edit rng: Rng, flush: Flush, count: Size) -> List<Segment> {
+  period = 4 + 2 * rng.below(8)
+  heights = List.filled_by(count + 1, i => match flush {
+    :clipped_noise => (3.0 * rng.float() - 1.5).clamp(-1.0, 1.0)
+    :tone => (tau * F64(i) / F64(period)).cos()
+    :square_wave => if i % period < period / 2 { 1.0 } else { -1.0 }
+    :comb => -rng.float()
+  })
+
+  List.filled_by(count, i => {
+    (at, next) = (F64(i) / F64(count), F64(i + 1) / F64(count))
+    if flush is :comb {
+      line(at, heights[i], at, 1.0)
+    } else {
+      line(at, heights[i], next, heights[i + 1])
+    }
+  })
+}
+
+// How many nodes a lookup has to open, even if it has already found the nearest edge.
+fn Tree.nodes_to_open(self, node: Int, point: Point, nearest: Neighbor) -> Int {
+  if not could_beat(@clearance(node, point), nearest) { return 0 }
+  :fork(left, right) = @nodes[node].contents else return 1
+  1 + @nodes_to_open(left, point, nearest) + @nodes_to_open(right, point, nearest)
+}
+
+test "so has one from beyond a flush edge, in any units and at any slant" (seed: u32) {
+  var rng = random.new(seed)
+  levels = 11
+  units = Point { x: 10.0.pow(-5.0 * rng.float()), y: 0.5 * 10.0.pow(-3.0 * rng.float()) }
+  turn = heading(if rng.chance(0.5) { tau * rng.float() } else { 0.0 }) * 0.5
+  strokes = draw_flush(edit rng, each(Flush.all), leaf_size << (levels - 1))
+  tree = Tree(strokes.map(stroke => Segment {
+    start: stroke.start.times(units).rotate(turn),
+    end: stroke.end.times(units).rotate(turn),
+  }))
+
+  counts = List.filled_by(101, _ => {
+    point = Point { x: units.x * rng.float(), y: units.y + rng.float() }.rotate(turn)
+    tree.nodes_to_open(tree.nodes.size - 1, point, tree.nearest(point, 0))
+  })
+
+  median = counts.sorted()[50]
+  expect median <= 8 * levels
+}
