@@ -1,13 +1,16 @@
 // An index of segments that finds what's near a point or a path without looking at all of them.
 //
-// Each node is a capsule: a spine, and a radius that holds all of the node's segments. A capsule
-// hugs a slanted or gently curved outline, where an upright box would be mostly empty.
+// Each node has two shapes that hold all of its segments, and a lookup skips it if either is too
+// far away. A capsule, which is a spine and a radius, hugs a slanted or gently curved outline. But
+// its round ends bulge past strokes that end flush, as a clipped waveform's do, so that from beyond
+// them nearly every node would seem nearer than its strokes. A rectangle along the strokes doesn't.
 
 part lemmas/tree
 
 import math { pi }
 import sorted
 import ./geometry { Point, Segment, all_fit, closest_approach, distance, ends_fit, fits }
+import ./rectangle { Rectangle }
 
 const leaf_size = 4
 
@@ -37,7 +40,13 @@ pub type Tree { pub readonly edges: List<Edge>, nodes: List<Node> }
   }
 
 // `from` and `to` are the range of the edges that are under it.
-data Node { capsule: Capsule, contents: Contents, from: ProofOnly<Int>, to: ProofOnly<Int> }
+data Node {
+  capsule: Capsule,
+  rectangle: Rectangle,
+  contents: Contents,
+  from: ProofOnly<Int>,
+  to: ProofOnly<Int>,
+}
 
 data Capsule { spine: Segment, radius: F64 }
 
@@ -91,6 +100,7 @@ fn add_node(edit nodes: List<Node>, edit edges: [Edge], offset: Int, reach: F64)
   capsule = Capsule { spine, radius: radius_around(spine, edges) }
   nodes.push(Node {
     capsule,
+    rectangle: rectangle_around(edges),
     contents,
     from: proof_only(offset),
     to: proof_only(offset + edges.size),
@@ -236,6 +246,32 @@ fn radius_around(spine: Segment, edges: [Edge]) -> F64 {
   radius
 }
 
+fn rectangle_around(edges: [Edge]) -> Rectangle {
+  proved require edges.size > 0, are_scaled(edges)
+  claim every edge in edges { is_inside(edge.segment, result) }
+
+  var rectangle = Rectangle(squaring_direction(edges), edges[0].segment.start)
+  for at, edge in edges {
+    invariant rectangle.holds(edges[0].segment.start)
+    invariant every i in 0..at { is_inside(edges[i].segment, rectangle) }
+
+    rectangle.grow_to(edge.segment.start)
+    rectangle.grow_to(edge.segment.end)
+  }
+
+  rectangle
+}
+
+// A direction that the longest edges lie along or across. It has to be truer than the grain, which
+// short edges tilt. So each run is squared as a complex number, which gives long ones more weight,
+// and doubles the angles so that opposite runs agree. Then the sum's angle is halved.
+fn squaring_direction(edges: [Edge]) -> Point {
+  var sum = Point.zero()
+  for edge in edges { sum += run_of(edge.segment).rotate(run_of(edge.segment)) }
+  doubled = if sum.x < 0.0 { -sum } else { sum }
+  Point { x: doubled.x + doubled.length(), y: doubled.y }
+}
+
 // The axis that the edges' middles are most spread along.
 fn widest_axis(edges: [Edge]) -> Point {
   proved require edges.size > 0
@@ -262,13 +298,13 @@ pub fn Tree.first_listed(self) -> Int {
 // and it's the answer unless another is nearer.
 //
 // The distance is at most 60u more than the true least one: 39u for a spine, 13u for its radius,
-// 4u for a tie and 4u to add those up.
+// 4u for a tie and 4u to add those up. A rectangle is more accurate than a capsule.
 internal fn Tree.nearest(self, point: Point, hint: Int) -> Neighbor {
   proved require 0 <= hint < @edges.size, fits(point, 4.0)
   claim @has_neighbor(point, result)
   claim result.distance <= distance(@segment(hint), point)
 
-  // Every edge was measured, or was skipped with a capsule that's too far away.
+  // Every edge was measured, or was skipped with a shape that's too far away.
   claim every edge in @edges { is_no_nearer(edge.segment, point, result.distance) }
 
   var nearest = Neighbor { edge: hint, distance: distance(@segment(hint), point) }
@@ -311,9 +347,12 @@ fn could_beat(clearance: F64, nearest: Neighbor) -> Bool {
   clearance + tie < nearest.distance and tie < nearest.distance
 }
 
-// How far a point is outside a node's capsule. It's negative inside.
+// How far a point is outside the farther of a node's shapes. Inside both, it's the capsule's, which
+// is negative, so that the node that the point is deepest in comes first.
 inline fn Tree.clearance(self, node: Int, point: Point) -> F64 {
-  distance(@nodes[node].capsule.spine, point) - @nodes[node].capsule.radius
+  Node { capsule, rectangle, .. } = @nodes[node]
+  (gap, clearance) = (rectangle.gap_to(point), distance(capsule.spine, point) - capsule.radius)
+  if gap > 0.0 and gap > clearance { gap } else { clearance }
 }
 
 // One of the tree's edges, and how far along some path that comes closest to it.
@@ -342,9 +381,8 @@ fn Tree.contact_in(self, node: Int, levels: Levels, path: Segment, reach: F64) -
 
   decreases levels
 
-  Node { capsule, contents, .. } = @nodes[node]
-  if closest_approach(path, capsule.spine).distance - capsule.radius > reach { return none }
-  match contents {
+  if @nodes[node].is_clear_of(path, reach) { return none }
+  match @nodes[node].contents {
     :leaf(from, to) => {
       for edge in from..to {
         closest = closest_approach(path, @segment(edge))
@@ -357,6 +395,11 @@ fn Tree.contact_in(self, node: Int, levels: Levels, path: Segment, reach: F64) -
       @contact_in(left, levels - 1, path, reach) else @contact_in(right, levels - 1, path, reach)
     }
   }
+}
+
+fn Node.is_clear_of(self, path: Segment, reach: F64) -> Bool {
+  @rectangle.gap_to_path(path) > reach
+    or closest_approach(path, @capsule.spine).distance - @capsule.radius > reach
 }
 
 // A range of the tree's edges: all of a node's, or some of a leaf's.
@@ -426,21 +469,30 @@ pub spec fn Tree.has_contact(self, path: Segment, reach: F64, contact: Contact) 
     and closest_approach(path, @edges[contact.edge].segment).distance <= reach
 }
 
-// Give or take 4u, the point is at least this far from the segment, or from a capsule around it.
+// Give or take 4u, the point is at least this far from the segment, or from a shape around it.
 pub spec fn is_no_nearer(segment: Segment, point: Point, least: F64) -> Bool {
   opaque
   slack = 2.0 * F64.epsilon()
-  least <= slack or least <= distance(segment, point) or any capsule: Capsule {
-    capsule.holds(segment) and least <= distance(capsule.spine, point) - capsule.radius + slack
-  }
+  least <= slack
+    or least <= distance(segment, point)
+    or (any capsule: Capsule {
+      capsule.holds(segment) and least <= distance(capsule.spine, point) - capsule.radius + slack
+    })
+    or any rectangle: Rectangle {
+      is_inside(segment, rectangle) and least <= rectangle.gap_to(point) + slack
+    }
 }
 
-// The path stays more than `reach` from the segment, or from a capsule around it.
+// The path stays more than `reach` from the segment, or from a shape around it.
 pub spec fn is_out_of_reach(segment: Segment, path: Segment, reach: F64) -> Bool {
-  closest_approach(path, segment).distance > reach or any capsule: Capsule {
-    capsule.holds(segment)
-      and closest_approach(path, capsule.spine).distance - capsule.radius > reach
-  }
+  closest_approach(path, segment).distance > reach
+    or (any capsule: Capsule {
+      capsule.holds(segment)
+        and closest_approach(path, capsule.spine).distance - capsule.radius > reach
+    })
+    or any rectangle: Rectangle {
+      is_inside(segment, rectangle) and rectangle.gap_to_path(path) > reach
+    }
 }
 
 spec fn are_scaled(edges: [Edge]) -> Bool {
@@ -454,10 +506,17 @@ spec fn Capsule.holds(self, segment: Segment) -> Bool {
     and distance(@spine, segment.end) <= @radius
 }
 
-// The node's capsule holds all of its edges. `edges` starts at `offset` in the tree's list.
+// So is a rectangle.
+spec fn is_inside(segment: Segment, rectangle: Rectangle) -> Bool {
+  rectangle.holds(segment.start) and rectangle.holds(segment.end)
+}
+
+// The node's shapes hold all of its edges. `edges` starts at `offset` in the tree's list.
 spec fn encloses(node: Node, edges: [Edge], offset: Int) -> Bool {
   offset <= node.from < node.to <= offset + edges.size
-    and every i in node.from - offset..node.to - offset { node.capsule.holds(edges[i].segment) }
+    and every i in node.from - offset..node.to - offset {
+      node.capsule.holds(edges[i].segment) and is_inside(edges[i].segment, node.rectangle)
+    }
 }
 
 // A leaf lists all of its edges, and a fork halves them between two earlier nodes.

@@ -72,7 +72,7 @@ fn distort(edit rng: Rng, segments: [Segment]) -> List<Segment> {
   })
 }
 
-// How many nodes hold the point in their capsules, so that a lookup there can't skip them.
+// How many nodes hold the point in their shapes, so that a lookup there can't skip them.
 fn Tree.nodes_around(self, node: Int, point: Point) -> Int {
   if @clearance(node, point) > 0.0 { return 0 }
   :fork(left, right) = @nodes[node].contents else return 1
@@ -122,6 +122,13 @@ fn Tree.nodes_to_open(self, node: Int, point: Point, nearest: Neighbor) -> Int {
   1 + @nodes_to_open(left, point, nearest) + @nodes_to_open(right, point, nearest)
 }
 
+// How many a search for a contact has to open, if there's none.
+fn Tree.nodes_in_reach(self, node: Int, path: Segment, reach: F64) -> Int {
+  if @nodes[node].is_clear_of(path, reach) { return 0 }
+  :fork(left, right) = @nodes[node].contents else return 1
+  1 + @nodes_in_reach(left, path, reach) + @nodes_in_reach(right, path, reach)
+}
+
 test "so has one from beyond a flush edge, in any units and at any slant" (seed: u32) {
   var rng = random.new(seed)
   levels = 11
@@ -135,7 +142,12 @@ test "so has one from beyond a flush edge, in any units and at any slant" (seed:
 
   counts = List.filled_by(101, _ => {
     point = Point { x: units.x * rng.float(), y: units.y + rng.float() }.rotate(turn)
-    tree.nodes_to_open(tree.nodes.size - 1, point, tree.nearest(point, 0))
+    (root, nearest) = (tree.nodes.size - 1, tree.nearest(point, 0))
+    outward = Segment { start: point, end: point + turn.perpendicular() * 0.25 }
+    max(
+      tree.nodes_to_open(root, point, nearest),
+      tree.nodes_in_reach(root, outward, nearest.distance - 3.0 * noise),
+    )
   })
 
   median = counts.sorted()[50]
