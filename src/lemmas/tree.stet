@@ -17,5 +17,9 @@ proof fn skipping_is_safe(tree: Tree, node: Int, point: Point, nearest: Neighbor
 
   prove encloses(tree.nodes[node], tree.edges, 0)
   prove tree.nodes[node].capsule.holds(tree.edges[tree.nodes[node].from].segment)
+
+  // The clearance isn't a NaN.
+  Capsule { spine, radius } = tree.nodes[node].capsule
+  prove 0.0 <= distance(spine, point) <= 100.0 and radius >= 0.0
   prove tree.clearance(node, point) == tree.clearance(node, point)
 }
