@@ -169,6 +169,36 @@ fn long_rests(count: Size) -> Case {
   }
 }
 
+// Every edge of the circle is the nearest to its center, where the pen rests after a stroke.
+fn rest_at_the_center(count: Size) -> Case {
+  Case {
+    name: "rest at the center",
+    first: polyline([Point { x: 100.0, y: 0.0 }] + List.filled(count + 1, Point.zero())),
+    second: circle(100_000, 100.0),
+    tolerance: 1.0,
+    distance: 100.0,
+    stretches: 1 + 99_682,
+  }
+}
+
+fn lone_point_at_the_center(count: Size) -> Case {
+  Case {
+    name: "lone point at the center",
+    first: polyline(List.filled(count + 1, Point.zero())),
+    second: circle(100_000, 100.0),
+    tolerance: 1.0,
+    distance: 100.0,
+    stretches: 1 + 100_000,
+  }
+}
+
+// Whether the spot is on a pause that the segment before it ends at.
+fn is_late_pause(case: Case, spot: hausdorff.Spot) -> Bool {
+  segments = if spot.side is :first { case.first } else { case.second }
+  Segment { start, end } = segments[spot.segment]
+  start == end and spot.segment > 0 and segments[spot.segment - 1].end == start
+}
+
 fn run(case: Case, time_limit: Duration) {
   start = Clock.monotonic()
   report = hausdorff.check(case.first, case.second, case.tolerance)
@@ -177,7 +207,8 @@ fn run(case: Case, time_limit: Duration) {
 
   bounds = report.measurement.worst.bounds
   if not (bounds.lower <= case.distance <= bounds.upper)
-      or report.stretches.size != case.stretches {
+      or report.stretches.size != case.stretches
+      or report.stretches.any(stretch => is_late_pause(case, stretch.start)) {
     fail WrongAnswer { name: case.name, bounds, stretches: report.stretches.size }
   }
 
@@ -198,4 +229,8 @@ fn main() {
   run(waveform(count), time_limit)
   run(diameters(count), time_limit)
   run(long_rests(count), time_limit)
+
+  // A rest costs little more than reading it. These take about a tenth of their limit.
+  run(rest_at_the_center(count), 1s + 1us * count)
+  run(lone_point_at_the_center(count), 1s + 1us * count)
 }

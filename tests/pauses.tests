@@ -1,9 +1,11 @@
 // Outlines in which the pen rests, with answers that were worked out by hand.
 
 import ../hausdorff {
-  Point, Segment, Side, Stretch, Survey, check, measure, polygon, polyline, survey,
+  Bounds, Point, Segment, Side, Stretch, Survey, check, measure, polygon, polyline, survey,
 }
-import ./answers { expect_departure, has_lengths, is_about, is_at, points }
+import ./answers {
+  expect_departure, expect_identical, has_lengths, is_about, is_at, points, renumbered,
+}
 import ./shapes { dot, line }
 
 const road = [line(0.0, 0.0, 10.0, 0.0)]
@@ -117,9 +119,44 @@ test "a point is a lone one unless it's exactly at the end of a line" {
   expect listed(surveyed([line(5.0, 0.0, 5.0, 4.0), point, point], road)) == [0, 1]
 }
 
-// All of the line is within rounding of the road, so it may be listed or not. See NOTES.md.
-test "a line keeps a stretch that rounding only gives it because of a pause" {
+// All of the line is within rounding of the road, so the least change could have it listed.
+test "a pause doesn't change how a line that's at the tolerance is cut up" {
   outline = [line(0.0, 1.0.ldexp(-42), 10.0, 5e-13), dot(5.0, 3.0)]
-  expect listed(surveyed(outline, road, 0.0)) == [1]
-  expect listed(surveyed(outline, road + [dot(0.0, 0.0)], 0.0)) == [0, 1]
+  plain = surveyed(outline, road, 0.0)
+  expect listed(plain) == [1] and plain.first.stray == 0.0
+
+  rested = surveyed(outline, polyline(points([(0.0, 0.0), (0.0, 0.0), (10.0, 0.0)])), 0.0)
+  expect_identical(rested, renumbered(plain, [0, 1], [1]))
+}
+
+test "a stroke passes against a copy that rests, even at a tolerance of 0" {
+  rested = polyline(points([(0.0, 0.0), (10.0, 0.0), (10.0, 0.0)]))
+  for report in [check(road, rested, 0.0), check(rested, road, 0.0)] {
+    expect report.verdict == :passed
+    expect report.measurement.worst.bounds == Bounds { lower: 0.0, upper: 0.0 }
+  }
+}
+
+test "a lone point on the line is still a difference" {
+  expect check(road, road + [dot(5.0, 0.0)], 0.0).verdict == :undecided
+}
+
+test "a witness names a line, and not a pause at its end" {
+  bump = points([(0.0, 0.0), (0.0, 0.0), (5.0, 2.0), (5.0, 2.0), (5.0, 2.0), (10.0, 0.0)])
+  report = surveyed(polyline(bump), road, 1.5).report
+  worst = report.measurement.worst
+  expect is_about(worst.bounds.upper, 2.0) and is_at(worst.farthest.point, 5.0, 2.0)
+  expect worst.farthest.segment is 1 | 4
+  expect report.measurement.from_second.nearest.segment is 1 | 4
+
+  [up, down, under] = report.stretches else panic("wrong count")
+  expect_stretch(up, :first, 1, from: 0.75, to: 1.0)
+  expect_stretch(down, :first, 4, from: 0.0, to: 0.25)
+  expect_stretch(under, :second, 0, from: 0.4039, to: 0.5961)
+}
+
+test "a pause that isn't finite is still refused, by its place in the list" {
+  far = F64.infinity()
+  outline = [road[0], dot(0.0, 0.0), dot(far, 0.0), line(0.0, 0.0, far, 0.0)]
+  expect measure(road, outline) fails :not_finite(:second, 2)
 }
