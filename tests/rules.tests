@@ -7,6 +7,7 @@ import ../hausdorff {
   polyline, survey,
 }
 import ../src/geometry { closest_approach }
+import ./answers { expect_identical, renumbered }
 import ./exact { Part, is_beyond, is_within }
 import ./shapes { Layout, dot, random_point, random_segments }
 
@@ -580,17 +581,69 @@ test "strokes with pauses are checked and surveyed rightly, in any order" (
   expect bits_of(survey(first, second, tolerance, distance)) == bits_of(after)
 }
 
-// The other layouts and tolerances put distances within rounding of the tolerance, where the ticket
-// asks for two things that clash (NOTES.md). The test above covers those, and pauses.tests has one.
-test "a pen that rests gives as many stretches as one that doesn't" (seed: u32) {
-  var rng = random.new(seed)
-  for layout in [Layout.scattered, Layout.grid] {
-    first = random_stroke(edit rng, layout, :ordinary)
-    second = random_stroke(edit rng, layout, :ordinary)
-    for tolerance in [0.0, 0.25, rng.float()] {
-      plain = check(polyline(first.plain), polyline(second.plain), tolerance)
-      rested = check(polyline(first.rested), polyline(second.rested), tolerance)
-      expect rested.stretches.size == plain.stretches.size
+// The places of what's left once a stroke's pauses and a lone point's repeats are removed.
+fn places_left(segments: [Segment]) -> List<Int> {
+  List.filled_by(segments.size, index => index).filter(index => {
+    point = segments[index].start
+    has_length(segments[index])
+      or not (segments[..index].has(segments[index])
+        or segments.any(line => has_length(line) and (line.start == point or line.end == point)))
+  })
+}
+
+// Adds pauses anywhere in the list: at the ends of segments, partway along them, and elsewhere.
+fn add_pauses(edit rng: Rng, edit segments: List<Segment>, layout: Layout, magnitude: Magnitude) {
+  for _ in 0..rng.below(12) {
+    segment = segments[rng.below(segments.size)]
+    point = match rng.below(6) {
+      0 => random_point(edit rng, layout) * magnitude.factor
+      1 => segment.point_at(0.5)
+      2 | 3 => segment.start
+      else => segment.end
     }
+
+    // The end is the same point, with -0 in place of 0.
+    pause = Segment { start: point, end: -(Point.zero() - point) }
+    segments.insert(rng.below(segments.size + 1), pause)
+  }
+}
+
+test "pauses and a lone point's repeats change nothing but the segment numbers" (
+  seed: u32,
+  layout: Layout,
+  magnitude: Magnitude,
+  kind: Tolerance,
+  joining: Joining,
+) {
+  var rng = random.new(seed)
+  var first = random_outline(edit rng, layout, magnitude.factor, 8)
+  var second = if rng.chance(0.5) {
+    flawed_copy(edit rng, first, Flaw.all[rng.below(Flaw.all.size)])
+  } else {
+    random_outline(edit rng, layout, magnitude.factor, 8)
+  }
+
+  add_pauses(edit rng, edit first, layout, magnitude)
+  add_pauses(edit rng, edit second, layout, magnitude)
+  (in_first, in_second) = (places_left(first), places_left(second))
+  plain = Outlines { first: in_first.map(at => first[at]), second: in_second.map(at => second[at]) }
+
+  tolerance = tolerance_for(edit rng, kind, measure(plain.first, plain.second), magnitude)
+  distance = joining_for(edit rng, joining, check(plain.first, plain.second, tolerance), magnitude)
+  expected = survey(plain.first, plain.second, tolerance, distance)
+  found = survey(first, second, tolerance, distance)
+  expect_identical(found, renumbered(expected, in_first, in_second))
+  expect found.report == check(first, second, tolerance)
+  expect found.report.measurement == measure(first, second)
+}
+
+test "a pen that rests gives as many stretches as one that doesn't" (seed: u32, layout: Layout) {
+  var rng = random.new(seed)
+  first = random_stroke(edit rng, layout, :ordinary)
+  second = random_stroke(edit rng, layout, :ordinary)
+  for tolerance in [0.0, 0.25, rng.float()] {
+    plain = check(polyline(first.plain), polyline(second.plain), tolerance)
+    rested = check(polyline(first.rested), polyline(second.rested), tolerance)
+    expect rested.stretches.size == plain.stretches.size
   }
 }
