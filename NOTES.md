@@ -1,13 +1,7 @@
 # Notes
 
 ## Open questions
-- **Is one stretch right for a point where the pen rests but draws no line?** The ticket leaves
-  pauses out, but leaving out all of these would break rule 6. So the first is kept.
-- **Should rule 11 hold even where a distance is within rounding of the tolerance?** There a pause
-  can tip the verdict, or how a segment with a length is cut into stretches, as it always could.
-  The ticket says that both stay as they are, so they do, and that can mean more stretches than
-  without the rest. Searching without the pauses would settle the cutting, but would change the last
-  digits of ordinary stretches and totals.
+None.
 
 ## Rules that must always hold
 1. The true distance is never outside the bounds, even if the worst point is in the middle of an
@@ -24,9 +18,11 @@
 9. No departure is listed after one with a lower upper bound, so the first shows the worst place.
 10. Reordering or reversing my segments changes neither the totals nor the departures' order,
     lengths, boxes, bounds or witness points, by a single bit.
-11. However long the pen rests at a corner or an end of a line that it draws, I get no more
-    stretches than if it hadn't rested. The second open question has the one exception.
+11. A stroke's pauses, and the repeats of a lone point, change nothing in my answer but the segment
+    numbers, not by a single bit.
 12. Segment numbers are places in the list that I gave, with the pauses counted.
+13. On curves, hatching and waveforms, finding the departures takes at most a few times what the
+    check does, at any slant and any joining distance.
 
 ## Other rules
 - An empty outline is refused even if both are empty, so a trace that came out blank never passes.
@@ -37,11 +33,12 @@
 - If several points tie for the farthest, any one is the witness. It's the same point however the
   segments are listed. If the two directions have the same bounds, `worst` is `from_first`.
 - Each copy of a repeated segment that has a length has its own stretches.
-- A pause is a segment whose two ends are exactly the same point, where -0 is the same as 0. It has
-  no stretch if a segment of its own outline that has a length ends there, wherever that's listed.
-- Any other pause is a lone point, even if it lies partway along a segment. A lone point that strays
-  has one stretch, however often it's given.
-- Pauses count in the measurement, so a witness may name one.
+- A pause is a segment whose two ends are exactly the same point, where -0 is the same as 0. It's a
+  stroke's pause if a segment of its outline that has a length ends there, wherever that's listed.
+- Any other pause is a lone point, even if it lies partway along a segment. Its first copy counts,
+  and has one stretch if it strays.
+- A rest, or a lone point's repeats, cost little more than reading them, wherever they are.
+- A pause that isn't finite is refused like any other segment.
 - A stretch that's only just beyond the tolerance may have a lower bound just under it.
 - An infinite tolerance is accepted, and always passes.
 - An upper bound that's too large for a float is infinity, and such a lower bound is the largest
@@ -58,5 +55,5 @@
   every part that's in any of them counts once. Different segments that overlap each count.
 - A length may be off by `rounding` for each piece summed, plus one part in a billion. It's infinity
   only if it's too large for a float. A stray length is never more than the whole length.
-- On curves, hatching and waveforms, finding the departures takes at most a few times what the check
-  does, at any joining distance.
+- A waveform against a clipped or quieter copy takes time roughly in step with its length, whatever
+  units its axes are in.

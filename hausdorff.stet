@@ -1,6 +1,11 @@
 // Measures the worst gap between two outlines: their Hausdorff distance, which is the farthest that
 // any point of either is from the other. An outline is a list of segments in a plane, in any order
 // and direction. They may cross, repeat or be single points, and needn't join up.
+//
+// A pause is a segment whose two ends are the same point. It's a stroke's pause if a segment of its
+// outline that has a length ends there, and otherwise it's a lone point. Every answer is that of
+// the outlines without their strokes' pauses and with just the first copy of each lone point,
+// except that segment numbers are places in the lists as they were given.
 
 pub module
 
@@ -10,7 +15,7 @@ must terminate
 import ./src/bounds { is_above }
 import ./src/geometry { all_fit, nearest_fraction }
 import ./src/outline { Outline, lists_all }
-import ./src/pauses { is_at_a_line_end, without_pauses }
+import ./src/pauses { counts }
 import ./src/probe { Sample, Span, fraction_of, fractions_keep_order }
 import ./src/scale { Scale }
 import ./src/scene { Scene, is_scaled_from }
@@ -56,8 +61,6 @@ pub data Stretch { start: Spot, end: Spot, gap: Gap }
 
 // There are stretches exactly when the verdict is `:failed`. They're in order of side, segment and
 // fraction, and hold every point that's more than `measurement.rounding` beyond the tolerance.
-// A pause, whose two ends are the same point, has no stretch if a segment of its outline that has a
-// length ends there. At any other point, one stretch stands for all of the pauses.
 pub data Report { verdict: Verdict, measurement: Measurement, stretches: List<Stretch> }
 
 // A box with upright sides, from its lowest x and y to its highest.
@@ -171,24 +174,13 @@ pub fn check(first: [Segment], second: [Segment], tolerance: F64) -> Report fail
     }
   }
 
-  // A stroke's pause is never listed, unless it's the worst point and no stretch was found.
-  claim if succeeds {
-    identical(result.stretches, at_least_the_worst([], result.measurement.worst))
-      or every stretch in result.stretches {
-        segments = if stretch.start.side is :first { first } else { second }
-        not is_at_a_line_end(segments[stretch.start.segment], segments)
-      }
-  }
-
   if not is_distance(tolerance) { fail :bad_tolerance }
   comparison = Comparison(first, second)
   measurement = comparison.measurement()
   verdict = measurement.worst.bounds.verdict(tolerance)
   if verdict is not :failed { return Report { verdict, measurement, stretches: [] } }
 
-  // allow(slow-guard): one more pass over the segments and stretches is nothing beside the search.
-  stretches = without_pauses(comparison.stretches(:first, tolerance), first)
-    + without_pauses(comparison.stretches(:second, tolerance), second)
+  stretches = comparison.stretches(:first, tolerance) + comparison.stretches(:second, tolerance)
   Report { verdict, measurement, stretches: at_least_the_worst(stretches, measurement.worst) }
 }
 
@@ -410,9 +402,10 @@ spec fn Comparison.is_worst_gap(self, side: Side, gap: Gap) -> Bool {
   }
 }
 
+// The spot is where it says, on a segment that isn't a stroke's pause or a lone point's repeat.
 spec fn is_on_its_segment(spot: Spot, first: [Segment], second: [Segment], scale: Scale) -> Bool {
   segments = if spot.side is :first { first } else { second }
-  0 <= spot.segment < segments.size
+  counts(segments, spot.segment)
     and scale.is_along(segments[spot.segment], spot.fraction, spot.point)
 }
 

@@ -1,9 +1,11 @@
-// Puts a caller's segments in a standard order and direction. Everything is measured on that form,
-// so how they were listed can't change even the last bit of a result.
+// Puts a caller's segments in a standard order and direction, without the pauses that don't count.
+// Everything is measured on that form, so how they were listed, and where the pen rested, can't
+// change even the last bit of a result.
 
 part lemmas/outline
 
 import ./geometry { Point, Segment, all_fit, ends_fit, fits }
+import ./pauses { counts, is_at_a_line_end, places_that_count }
 
 // Where a segment is in the caller's list, and whether it runs the other way there.
 pub data Origin { index: Int, is_reversed: Bool }
@@ -14,13 +16,15 @@ pub type Outline {
   pub readonly segments: List<Segment>,
   pub readonly origins: List<Origin>,
 }
-  claim @segments.size == @given.size and @origins.size == @given.size
+  claim @origins.size == @segments.size
   claim every i, origin in @origins {
     0 <= origin.index < @given.size
       and stands_for(@segments[i], @given[origin.index], origin.is_reversed)
   }
-  claim every index in 0..@given.size {
-    any origin in @origins { origin.index == index }
+  claim if all_fit(@given, F64.max_value()) {
+    every index in 0..@given.size {
+      counts(@given, index) == any origin in @origins { origin.index == index }
+    }
   }
   claim if all_fit(@given, F64.max_value()) { is_standard(@segments) }
 
@@ -89,11 +93,13 @@ fn sorted_entries(segments: [Segment]) -> List<Entry> {
       and entry.origin.is_reversed == is_reversed(segments[entry.origin.index])
   }
 
-  claim every index in 0..segments.size {
-    any entry in result { entry.origin.index == index }
+  claim if all_fit(segments, F64.max_value()) {
+    every index in 0..segments.size {
+      counts(segments, index) == any entry in result { entry.origin.index == index }
+    }
   }
 
-  var entries = List.filled_by(segments.size, index => {
+  var entries = places_that_count(segments).map(index => {
     segment = segments[index]
     Entry { key: key_of(segment), origin: Origin { index, is_reversed: is_reversed(segment) } }
   })
@@ -162,10 +168,12 @@ pub spec fn is_standard(segments: [Segment]) -> Bool {
   }
 }
 
-// Each of `wanted` is in `segments`, one way round or the other.
+// Apart from strokes' pauses, each of `wanted` is in `segments`, one way round or the other.
 pub spec fn lists_all(segments: [Segment], wanted: [Segment]) -> Bool {
   every segment in wanted {
-    any other in segments { is_same(segment, other) }
+    is_at_a_line_end(segment, wanted) or any other in segments {
+      is_same(segment, other) and not is_at_a_line_end(other, segments)
+    }
   }
 }
 

@@ -65,6 +65,7 @@ fn rearranged(edit rng: Rng, segments: [Segment]) -> List<Segment> {
 
 fn expect_on_its_segment(outlines: Outlines, spot: Spot, rounding: F64) {
   segment = outlines.on(spot.side)[spot.segment]
+  expect places_left(outlines.on(spot.side)).has(spot.segment)
   place = Part { segment, from: spot.fraction, to: spot.fraction }
   expect 0.0 <= spot.fraction <= 1.0
   expect is_within(place, [dot(spot.point.x, spot.point.y)], rounding)
