@@ -9,8 +9,8 @@ data Case { name: Text, first: List<Segment>, second: List<Segment>, tolerance: 
 data WrongAnswer { name: Text, joining_distance: F64, departures: Int }
 data TooSlow { name: Text, joining_distance: F64, time: Duration }
 
-// The slowest case takes about four times as long as its check. The rest is for a busy machine.
-fn time_limit(check_time: Duration) -> Duration { 1s + check_time * 8 }
+// The slowest case takes about three times as long as its check. The second is for a busy machine.
+fn time_limit(check_time: Duration) -> Duration { 1s + check_time * 5 }
 
 const infinity = F64.infinity()
 
@@ -30,8 +30,7 @@ fn circle(count: Size, radius: F64, times: Size = 1) -> List<Segment> {
 }
 
 // The same drawing at a slant, so that upright boxes would be no help.
-fn turned(segments: [Segment]) -> List<Segment> {
-  turn = Point { x: 0.8, y: 0.6 }
+fn turned(segments: [Segment], turn: Point = Point { x: 0.8, y: 0.6 }) -> List<Segment> {
   segments.map(segment => Segment {
     start: segment.start.rotate(turn),
     end: segment.end.rotate(turn),
@@ -109,6 +108,29 @@ fn cross_hatching(count: Size) {
   )
 }
 
+// Evenly spaced chords of the circle of radius 100, turned from level by an angle.
+fn chords(count: Size, angle: F64) -> List<Segment> {
+  level = List.filled_by(count, i => {
+    y = -100.0 + 200.0 * (F64(i) + 0.5) / F64(count)
+    x = (100.0 * 100.0 - y * y).sqrt()
+    line(-x, y, x, y)
+  })
+
+  turned(level, Point { x: angle.cos(), y: angle.sin() })
+}
+
+// Each end of a chord is just beyond the joining distance from the circle's short edges.
+fn hatched_circle(count: Size, angle: F64, joining_distance: F64) {
+  first = circle(count, 101.0) + chords(count, angle)
+  second = [line(0.0, -900.0, 1.0, -900.0)]
+  case = Case { name: "hatched circle", first, second, tolerance: 1.0 }
+  run(case, [(joining_distance, 3)], found => {
+    found.report.stretches.size == 2 * count + 1
+      and found.departures.map(departure => (departure.stretches[0], departure.stretches.size))
+        == [(0, count), (count, count), (2 * count, 1)]
+  })
+}
+
 // Noise, in seconds and 16-bit levels, against silence. Its peaks and troughs are mixed in time,
 // but stay two departures until the joining distance spans the quiet band between them.
 fn waveform(count: Size) {
@@ -131,5 +153,7 @@ fn main() {
   speck_in_a_circle(count)
   cut_hatching(count)
   cross_hatching(count)
+  hatched_circle(count, pi / 4.0, 0.5)
+  hatched_circle(count, 0.4, 0.99999)
   waveform(count)
 }
