@@ -131,6 +131,27 @@ fn hatched_circle(count: Size, angle: F64, joining_distance: F64) {
   })
 }
 
+// Hatching or cross-hatching at any slant, in a circle or an oval with any number of short edges,
+// at any joining distance that keeps those apart.
+fn framed_hatching(edit rng: random.Rng, count: Size, is_crossed: Bool) {
+  slant = tau * rng.float()
+  strokes = if is_crossed {
+    chords(count / 2, slant) + chords(count / 2, slant + 0.5 + rng.float())
+  } else {
+    chords(count, slant)
+  }
+
+  corners = 5000 + rng.below(count)
+  widening = Point { x: if rng.chance(0.5) { 1.0 } else { 1.0 + rng.float() }, y: 1.0 }
+  first = (circle(corners, 101.0) + strokes).map(segment => {
+    Segment { start: segment.start.times(widening), end: segment.end.times(widening) }
+  })
+
+  name = "{if is_crossed { "cross-hatching" } else { "hatching" }} in {corners} edges"
+  case = Case { name, first, second: far_away, tolerance: 1.0 }
+  run(case, [(0.05 + 0.9 * rng.float(), 3), (0.9999, 3)], _ => true)
+}
+
 // Noise, in seconds and 16-bit levels, against silence. Its peaks and troughs are mixed in time,
 // but stay two departures until the joining distance spans the quiet band between them.
 fn waveform(count: Size) {
@@ -156,4 +177,7 @@ fn main() {
   hatched_circle(count, pi / 4.0, 0.5)
   hatched_circle(count, 0.4, 0.99999)
   waveform(count)
+
+  var rng = random.new(1)
+  for draw in 0..8 { framed_hatching(edit rng, count, is_crossed: draw % 2 == 0) }
 }
