@@ -14,8 +14,11 @@ import ./rectangle { Rectangle }
 
 const leaf_size = 4
 
-// An edge is long if it's more than this part of its node's spine.
+// An edge is long if it's more than this part of its node's spine, and otherwise short.
 const long_part = 0.25
+
+// A short edge is tiny if it's no more than this part.
+const tiny_part = 1.0 / 16.0
 
 // Each level halves the edges, and no list has more than 2^56. A lookup counts the levels down,
 // which shows that it can't run out of stack.
@@ -111,39 +114,67 @@ fn add_node(edit nodes: List<Node>, edit edges: [Edge], offset: Int, reach: F64)
 
 // Arranges the edges in two halves that a lookup can tell apart. That only affects its speed.
 //
-// Short edges are near their middles, so those are enough to go by. Long ones may overlap however
-// far apart their middles are, so each way to cut them is tried.
+// Tiny edges beside long ones, such as a curve around hatching, are parted from them first. No one
+// cut gains much area by that, but until it's done, every node is as long as the hatching and holds
+// bits of both. So the more numerous kind is cut, and all of the other kind goes in the high half.
+// If lengths vary smoothly, as in noise, that would only make the halves overlap.
 fn divide(edit edges: [Edge], spine: Segment, reach: F64) {
   proved require edges.size > leaf_size, are_scaled(edges)
   claim is_permutation(edges, old edges)
 
-  longest_short = (run_of(spine) * long_part).length_squared()
-  if edges.all(edge => run_of(edge.segment).length_squared() <= longest_short) {
+  short = edges.count(edge => edge.is_within(long_part, spine))
+  if short == edges.size {
+    // Short edges are near their middles, so those are enough to go by.
     axis = widest_axis(edges)
     divide_at_median(edit edges, edge => edge.middle().dot(axis))
     return
   }
 
+  tiny = edges.filter(edge => edge.is_within(tiny_part, spine))
+  if tiny.size <= short / 2 {
+    divide_long(edit edges, reach, _ => false)
+  } else if tiny.size < edges.size / 2 {
+    divide_long(edit edges, reach, edge => edge.is_within(tiny_part, spine))
+  } else {
+    axis = widest_axis(tiny)
+    divide_at_median(edit edges, edge => {
+      if edge.is_within(tiny_part, spine) { edge.middle().dot(axis) } else { F64.infinity() }
+    })
+  }
+}
+
+// Whether the edge is no longer than this part of the spine.
+inline fn Edge.is_within(self, part: F64, spine: Segment) -> Bool {
+  run_of(@segment).length_squared() <= (run_of(spine) * part).length_squared()
+}
+
+// Long edges may overlap however far apart their middles are, so each way to cut them is tried.
+fn divide_long(edit edges: [Edge], reach: F64, goes_last: pure fn(Edge) -> Bool) {
+  proved require edges.size > leaf_size, are_scaled(edges)
+  claim is_permutation(edges, old edges)
+
   grain = grain_of(edges)
   var best = Cut.along, least = F64.infinity()
   for cut in Cut.all {
-    divide_at_median(edit edges, edge => edge.place(cut, grain))
+    divide_at_median(edit edges, edge => edge.place(cut, grain, goes_last(edge)))
     half = edges.size / 2
     area = area_in_reach(edges[..half], reach) + area_in_reach(edges[half..], reach)
     if area < least { (best, least) = (cut, area) }
   }
 
-  divide_at_median(edit edges, edge => edge.place(best, grain))
+  if best is :across { return }  // That's usually the best, so it's tried last, and is still made.
+  divide_at_median(edit edges, edge => edge.place(best, grain, goes_last(edge)))
 }
 
-// What to order edges by: how far along the grain they are, how far across it, or their slant.
-type Cut = along | across | slant
+// What to order edges by: how far along the grain they are, their slant, or how far across it.
+type Cut = along | slant | across
 
-fn Edge.place(self, cut: Cut, grain: Point) -> F64 {
+fn Edge.place(self, cut: Cut, grain: Point, is_last: Bool) -> F64 {
+  if is_last { return F64.infinity() }
   match cut {
     :along => @middle().dot(grain)
-    :across => @middle().cross(grain)
     :slant => @run_with(grain).cross(grain)
+    :across => @middle().cross(grain)
   }
 }
 
