@@ -1,9 +1,12 @@
 // An index of segments that finds what's near a point or a path without looking at all of them.
 //
-// Each node has two shapes that hold all of its segments, and a lookup skips it if either is too
-// far away. A capsule, which is a spine and a radius, hugs a slanted or gently curved outline. But
-// its round ends bulge past strokes that end flush, as a clipped waveform's do, so that from beyond
-// them nearly every node would seem nearer than its strokes. A rectangle along the strokes doesn't.
+// Each node has a capsule: a spine, and a radius that holds all of the node's segments. A capsule
+// hugs a slanted or gently curved outline, where an upright box would be mostly empty.
+//
+// But its round ends bulge past strokes that end flush, as a clipped waveform's do, so that from
+// beyond them nearly every node would seem nearer than its strokes. So a node whose strokes lie
+// side by side also has a rectangle along them, and a lookup skips it if either shape is too far
+// away.
 
 part lemmas/tree
 
@@ -45,7 +48,7 @@ pub type Tree { pub readonly edges: List<Edge>, nodes: List<Node> }
 // `from` and `to` are the range of the edges that are under it.
 data Node {
   capsule: Capsule,
-  rectangle: Rectangle,
+  rectangle: Rectangle?,
   contents: Contents,
   from: ProofOnly<Int>,
   to: ProofOnly<Int>,
@@ -103,7 +106,7 @@ fn add_node(edit nodes: List<Node>, edit edges: [Edge], offset: Int, reach: F64)
   capsule = Capsule { spine, radius: radius_around(spine, edges) }
   nodes.push(Node {
     capsule,
-    rectangle: rectangle_around(edges),
+    rectangle: if lie_side_by_side(edges, spine) { rectangle_around(edges) } else { none },
     contents,
     from: proof_only(offset),
     to: proof_only(offset + edges.size),
@@ -277,6 +280,11 @@ fn radius_around(spine: Segment, edges: [Edge]) -> F64 {
   radius
 }
 
+// A curve's edges add up to about its spine's length, and a rectangle would only slow its lookups.
+fn lie_side_by_side(edges: [Edge], spine: Segment) -> Bool {
+  edges.sum(edge => run_of(edge.segment).length()) > 2.0 * run_of(spine).length()
+}
+
 fn rectangle_around(edges: [Edge]) -> Rectangle {
   proved require edges.size > 0, are_scaled(edges)
   claim every edge in edges { is_inside(edge.segment, result) }
@@ -382,7 +390,8 @@ fn could_beat(clearance: F64, nearest: Neighbor) -> Bool {
 // is negative, so that the node that the point is deepest in comes first.
 inline fn Tree.clearance(self, node: Int, point: Point) -> F64 {
   Node { capsule, rectangle, .. } = @nodes[node]
-  (gap, clearance) = (rectangle.gap_to(point), distance(capsule.spine, point) - capsule.radius)
+  clearance = distance(capsule.spine, point) - capsule.radius
+  gap = (rectangle else return clearance).gap_to(point)
   if gap > 0.0 and gap > clearance { gap } else { clearance }
 }
 
@@ -429,7 +438,7 @@ fn Tree.contact_in(self, node: Int, levels: Levels, path: Segment, reach: F64) -
 }
 
 fn Node.is_clear_of(self, path: Segment, reach: F64) -> Bool {
-  @rectangle.gap_to_path(path) > reach
+  (@rectangle is some(rectangle) and rectangle.gap_to_path(path) > reach)
     or closest_approach(path, @capsule.spine).distance - @capsule.radius > reach
 }
 
@@ -546,7 +555,8 @@ spec fn is_inside(segment: Segment, rectangle: Rectangle) -> Bool {
 spec fn encloses(node: Node, edges: [Edge], offset: Int) -> Bool {
   offset <= node.from < node.to <= offset + edges.size
     and every i in node.from - offset..node.to - offset {
-      node.capsule.holds(edges[i].segment) and is_inside(edges[i].segment, node.rectangle)
+      node.capsule.holds(edges[i].segment)
+        and if node.rectangle is some(rectangle) { is_inside(edges[i].segment, rectangle) }
     }
 }
 
