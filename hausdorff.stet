@@ -14,8 +14,8 @@ must terminate
 
 import ./src/bounds { is_above }
 import ./src/geometry { all_fit, nearest_fraction }
-import ./src/outline { Outline, lists_all }
-import ./src/pauses { counts }
+import ./src/outline { Outline, copies_settle_the_form, lists_all }
+import ./src/pauses { counts, have_same_copies }
 import ./src/probe { Sample, Span, fraction_of, fractions_keep_order }
 import ./src/scale { Scale }
 import ./src/scene { Scene, is_scaled_from }
@@ -494,13 +494,14 @@ spec fn is_same_gap(a: Gap, b: Gap) -> Bool {
 
 // The laws in proved.stet rest on this: a measurement depends only on the standard forms.
 internal proof fn only_the_form_counts(a: [Segment], b: [Segment], c: [Segment], d: [Segment]) {
-  require identical(Outline(a).segments, Outline(c).segments)
-  require identical(Outline(b).segments, Outline(d).segments)
+  require have_same_copies(a, c), have_same_copies(b, d)
   claim if measure(a, b) returns before {
     if measure(c, d) returns after { are_alike(before, after) }
   }
 
   if Comparison(a, b) succeeds and Comparison(c, d) succeeds {
+    copies_settle_the_form(a, c)
+    copies_settle_the_form(b, d)  // Likewise.
     only_the_scene_counts(Comparison(a, b), Comparison(c, d))
   }
 }

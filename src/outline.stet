@@ -5,7 +5,10 @@
 part lemmas/outline
 
 import ./geometry { Point, Segment, all_fit, ends_fit, fits }
-import ./pauses { counts, is_at_a_line_end, places_that_count }
+import ./pauses {
+  copies, copies_ignore_order, counts, have_same_copies, is_at_a_line_end, keys_at, nothing_is_lost,
+  places_that_count, something_counts,
+}
 
 // Where a segment is in the caller's list, and whether it runs the other way there.
 pub data Origin { index: Int, is_reversed: Bool }
@@ -30,6 +33,12 @@ pub type Outline {
 
 pub fn Outline.new(segments: [Segment]) -> Outline {
   claim identical(result.given, segments)
+  claim if segments.size > 0 and all_fit(segments, F64.max_value()) {
+    result.segments.size > 0
+  } by {
+    something_counts(segments)
+  }
+
   claim every size: F64 {
     if size.is_finite() and all_fit(segments, size) { all_fit(result.segments, size) }
   }
@@ -82,7 +91,10 @@ internal fn has_all(segments: [Segment], wanted: [Segment]) -> Bool {
 data Entry { key: SegmentKey, origin: Origin }
 
 fn sorted_entries(segments: [Segment]) -> List<Entry> {
-  claim is_permutation(result.map(entry => entry.key), segments.map(key_of))
+  claim every key: SegmentKey {
+    result.map(entry => entry.key).count_of(key) == copies(segments, key)
+  }
+
   claim every i in 0..result.size {
     every j in 0..i { not comes_before(result[i].key, result[j].key) }
   }
@@ -99,21 +111,23 @@ fn sorted_entries(segments: [Segment]) -> List<Entry> {
     }
   }
 
-  var entries = places_that_count(segments).map(index => {
+  places = places_that_count(segments)
+  var entries = places.map(index => {
     segment = segments[index]
     Entry { key: key_of(segment), origin: Origin { index, is_reversed: is_reversed(segment) } }
   })
 
   spec unsorted = entries
-  prove identical(unsorted.map(entry => entry.key), segments.map(key_of))
+  prove identical(unsorted.map(entry => entry.key), keys_at(segments, places))
   entries.sort_with((a, b) => comes_before(a.key, b.key))
+  prove is_permutation(entries.map(entry => entry.key), keys_at(segments, places))
 
   entries
 }
 
 // Coordinates as whole numbers in the same order, so that keys only tie if they're the same.
 pub type PointKey = (u64, u64)
-type SegmentKey = (PointKey, PointKey)
+pub type SegmentKey = (PointKey, PointKey)
 
 // Adding 0 turns -0 into 0, which is the same place.
 pub fn point_key(point: Point) -> PointKey {
@@ -131,7 +145,7 @@ pub fn standard_form(segment: Segment) -> Segment { segment_of(key_of(segment)) 
 // Whether the segment's standard form runs the other way.
 pub fn is_reversed(segment: Segment) -> Bool { point_key(segment.end) < point_key(segment.start) }
 
-fn key_of(segment: Segment) -> SegmentKey {
+pub fn key_of(segment: Segment) -> SegmentKey {
   (start, end) = (point_key(segment.start), point_key(segment.end))
   if is_reversed(segment) { (end, start) } else { (start, end) }
 }

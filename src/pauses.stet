@@ -1,13 +1,36 @@
 // Decides which of an outline's segments count. A pause is a segment with both ends at one point.
 // A stroke's pauses don't count, and nor do a lone point's repeats, so nothing ever measures them.
 
+part lemmas/pauses
+
 import ./geometry { Segment, all_fit }
-import ./outline { PointKey, point_key }
+import ./outline { PointKey, SegmentKey, key_of, keys_match_points, point_key }
 
 // The places in the list of the segments that count, in order.
 pub fn places_that_count(segments: [Segment]) -> List<Int> {
+  claim every place in result { 0 <= place < segments.size }
+  claim if all_fit(segments, F64.max_value()) {
+    every place in 0..segments.size { result.has(place) == counts(segments, place) }
+  } by {
+    keys_tell_what_counts(segments)
+  }
+
+  claim every key: SegmentKey {
+    keys_at(segments, result).count_of(key) == copies(segments, key)
+  }
+
   var unlisted = lone_points(segments), places = List<Int>()
   for place, segment in segments {
+    invariant every listed in places { 0 <= listed < place }
+    invariant every earlier in 0..place { places.has(earlier) == is_kept(segments, earlier) }
+    invariant every point: PointKey {
+      unlisted.has(point) == (is_lone(segments, point) and not rests_at(segments, place, point))
+    }
+
+    invariant every key: SegmentKey {
+      keys_at(segments, places).count_of(key) == copies_before(segments, place, key)
+    }
+
     if not is_pause(segment) or unlisted.swap_remove(point_key(segment.start)) {
       places.push(place)
     }
@@ -21,12 +44,21 @@ fn is_pause(segment: Segment) -> Bool { point_key(segment.start) == point_key(se
 
 // The points that have a pause, and where no segment that has a length ends.
 fn lone_points(segments: [Segment]) -> Set<PointKey> {
+  claim every point: PointKey { result.has(point) == is_lone(segments, point) }
+
   var points = Set<PointKey>()
-  for segment in segments {
+  for place, segment in segments {
+    invariant every point: PointKey { points.has(point) == rests_at(segments, place, point) }
+
     if is_pause(segment) { points.add(point_key(segment.start)) }
   }
 
-  for segment in segments {
+  for place, segment in segments {
+    invariant every point: PointKey {
+      points.has(point)
+        == (rests_at(segments, segments.size, point) and not ends_at(segments, place, point))
+    }
+
     if is_pause(segment) { continue }
     points.swap_remove(point_key(segment.start))
     points.swap_remove(point_key(segment.end))

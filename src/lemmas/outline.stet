@@ -16,18 +16,36 @@ pub proof fn Outline.forms_compare(self, other: Outline) {
     same_has_same_form(@given[@origins[i].index], other.given[other.origins[j].index])
   }
 
+  @has_a_form_for_each()
+  other.has_a_form_for_each()  // Likewise.
+  prove every origin in @origins { counts(@given, origin.index) }
+  prove every origin in other.origins { counts(other.given, origin.index) }
+
   prove every j in 0..other.segments.size {
-    if @segments.has(other.segments[j]) {
-      any given in @given { is_same(other.given[other.origins[j].index], given) }
-    }
+    if lists_all(@given, other.given) { @segments.has(other.segments[j]) }
+  } by {
+    wanted = other.given[other.origins[j].index]
+    prove not is_at_a_line_end(wanted, other.given)
+    prove any origin in @origins { is_same(wanted, @given[origin.index]) }
   }
 
-  prove every index in 0..other.given.size {
-    if every segment in other.segments { @segments.has(segment) } {
-      any given in @given { is_same(other.given[index], given) }
+  prove every j in 0..other.segments.size {
+    if @segments.has(other.segments[j]) {
+      any given in @given {
+        is_same(other.given[other.origins[j].index], given) and not is_at_a_line_end(given, @given)
+      }
     }
+  }
+}
+
+// Each given segment is a stroke's pause, or is the same as one that has a standard form.
+proof fn Outline.has_a_form_for_each(self) {
+  require all_fit(@given, F64.max_value())
+  claim every index in 0..@given.size {
+    is_at_a_line_end(@given[index], @given)
+      or any origin in @origins { @given[origin.index] == @given[index] }
   } by {
-    prove any origin in other.origins { origin.index == index }
+    nothing_is_lost(@given, index)
   }
 }
 
@@ -76,15 +94,25 @@ proof fn same_has_same_form(a: Segment, b: Segment) {
   keys_match_points(a.end, b.end)
 }
 
-// Reversing some segments and then shuffling them leaves the standard form as it was.
+// Reversing some segments and then shuffling them leaves the same ones in the standard form.
 pub proof fn form_is_standard(original: [Segment], turned: [Segment], shuffled: [Segment]) {
   require differ_in_direction(original, turned), is_permutation(turned, shuffled)
 
-  claim identical(Outline(original).segments, Outline(shuffled).segments)
+  claim have_same_copies(original, shuffled)
 
-  a = sorted_entries(original).map(entry => entry.key)
-  b = sorted_entries(shuffled).map(entry => entry.key)
   prove identical(original.map(key_of), turned.map(key_of))
+
   permutation_map(turned, shuffled, key_of)
+  prove every key: SegmentKey { copies(original, key) == copies(shuffled, key) } by {
+    copies_ignore_order(original, shuffled, key)
+  }
+}
+
+pub proof fn copies_settle_the_form(one: [Segment], other: [Segment]) {
+  require have_same_copies(one, other)
+  claim identical(Outline(one).segments, Outline(other).segments)
+
+  a = sorted_entries(one).map(entry => entry.key)
+  b = sorted_entries(other).map(entry => entry.key)
   permutation_sorted(a, b, comes_before)
 }
