@@ -2,6 +2,7 @@
 
 import ./hausdorff { Segment, are_alike, check, measure, only_the_form_counts }
 import ./src/outline { differ_in_direction, form_is_standard }
+import ./src/pauses { copies_ignore_pauses, differ_in_pauses }
 
 // An outline as it was given, then with any of its segments reversed, and then in any order.
 pub data Rearrangement { original: List<Segment>, turned: List<Segment>, shuffled: List<Segment> }
@@ -40,4 +41,38 @@ pub proof fn measure_ignores_order_and_direction(first: Rearrangement, second: R
   form_is_standard(first.original, first.turned, first.shuffled)
   form_is_standard(second.original, second.turned, second.shuffled)  // Likewise.
   only_the_form_counts(first.original, second.original, first.shuffled, second.shuffled)
+}
+
+// An outline, and the same with strokes' pauses or lone points' repeats added or removed anywhere.
+pub data Resting { original: List<Segment>, rested: List<Segment> }
+
+pub spec fn Resting.is_valid(self) -> Bool { differ_in_pauses(@original, @rested) }
+
+// Where the pen rests, and for how long, never changes a verdict, or the bounds behind it.
+pub proof fn check_ignores_pauses(first: Resting, second: Resting, tolerance: F64) {
+  require first.is_valid(), second.is_valid()
+
+  claim if check(first.original, second.original, tolerance) returns before {
+    if check(first.rested, second.rested, tolerance) returns after {
+      before.verdict == after.verdict and are_alike(before.measurement, after.measurement)
+    }
+  }
+
+  measure_ignores_pauses(first, second)
+}
+
+// Nor does it change what's measured.
+pub proof fn measure_ignores_pauses(first: Resting, second: Resting) {
+  require first.is_valid(), second.is_valid()
+
+  claim if measure(first.original, second.original) returns before {
+    if measure(first.rested, second.rested) returns after { are_alike(before, after) }
+  }
+
+  if measure(first.original, second.original) succeeds
+      and measure(first.rested, second.rested) succeeds {
+    copies_ignore_pauses(first.original, first.rested)
+    copies_ignore_pauses(second.original, second.rested)  // Likewise.
+    only_the_form_counts(first.original, second.original, first.rested, second.rested)
+  }
 }

@@ -88,3 +88,18 @@ pub spec fn is_at_a_line_end(pause: Segment, segments: [Segment]) -> Bool {
 spec fn is_same_pause(a: Segment, b: Segment) -> Bool {
   not has_length(a) and not has_length(b) and a.start == b.start
 }
+
+// Both list the same segments that have a length, and each one's pauses are all at points where a
+// segment of the other ends. So they differ at most in strokes' pauses and lone points' repeats.
+pub spec fn differ_in_pauses(a: [Segment], b: [Segment]) -> Bool {
+  identical(a.filter(has_length), b.filter(has_length))
+    and has_the_points(a, b)
+    and has_the_points(b, a)
+}
+
+spec fn has_the_points(segments: [Segment], others: [Segment]) -> Bool {
+  every other in others {
+    has_length(other)
+      or any segment in segments { segment.start == other.start or segment.end == other.start }
+  }
+}

@@ -112,3 +112,68 @@ pub proof fn something_counts(segments: [Segment]) {
     counts(segments, 0) or is_at_a_line_end(segments[0], segments)
   }
 }
+
+// What counts doesn't depend on where the pen rests, or for how long.
+pub proof fn copies_ignore_pauses(a: [Segment], b: [Segment]) {
+  require all_fit(a, F64.max_value()), all_fit(b, F64.max_value()), differ_in_pauses(a, b)
+  claim have_same_copies(a, b)
+
+  prove every key: SegmentKey { copies(a, key) == copies(b, key) } by {
+    if key.0 != key.1 {
+      only_lines_count(a, key)
+      only_lines_count(b, key)  // Likewise.
+    } else {
+      line_ends_carry_over(a, b, key.0)
+      line_ends_carry_over(b, a, key.0)  // Likewise.
+      rests_carry_over(a, b, key.0)
+      rests_carry_over(b, a, key.0)  // Likewise.
+    }
+  }
+}
+
+proof fn only_lines_count(segments: [Segment], key: SegmentKey) {
+  require all_fit(segments, F64.max_value()), key.0 != key.1
+  claim segments.map(key_of).count_of(key) == segments.filter(has_length).map(key_of).count_of(key)
+
+  decreases segments.size
+
+  if segments.last() is some(last) {
+    only_lines_count(segments[..segments.size - 1], key)
+    keys_match_points(last.start, last.end)
+  }
+}
+
+proof fn line_ends_carry_over(a: [Segment], b: [Segment], point: PointKey) {
+  require all_fit(a, F64.max_value()), identical(a.filter(has_length), b.filter(has_length))
+  claim if ends_at(a, a.size, point) { ends_at(b, b.size, point) }
+
+  prove every line in a {
+    if point_key(line.start) != point_key(line.end) {
+      any other in b { identical(line, other) }
+    }
+  } by {
+    keys_match_points(line.start, line.end)
+    prove any kept in a.filter(has_length) { identical(line, kept) }
+  }
+}
+
+proof fn rests_carry_over(a: [Segment], b: [Segment], point: PointKey) {
+  require all_fit(a, F64.max_value()), all_fit(b, F64.max_value()), has_the_points(b, a)
+  claim if rests_at(a, a.size, point) { rests_at(b, b.size, point) or ends_at(b, b.size, point) }
+
+  prove every pause in a {
+    has_length(pause) == (point_key(pause.start) != point_key(pause.end))
+  } by {
+    keys_match_points(pause.start, pause.end)
+  }
+
+  prove every pause in a {
+    every other in b {
+      (other.start == pause.start) == (point_key(other.start) == point_key(pause.start))
+        and (other.end == pause.start) == (point_key(other.end) == point_key(pause.start))
+    }
+  } by {
+    keys_match_points(other.start, pause.start)
+    keys_match_points(other.end, pause.start)  // Likewise for the other end.
+  }
+}
