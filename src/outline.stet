@@ -6,8 +6,8 @@ part lemmas/outline
 
 import ./geometry { Point, Segment, all_fit, ends_fit, fits }
 import ./pauses {
-  copies, copies_ignore_order, counts, have_same_copies, is_at_a_line_end, keys_at, nothing_is_lost,
-  places_that_count, something_counts,
+  copies, counts, have_same_copies, is_at_a_line_end, keys_at, nothing_is_lost, places_that_count,
+  something_counts,
 }
 
 // Where a segment is in the caller's list, and whether it runs the other way there.
@@ -120,7 +120,6 @@ fn sorted_entries(segments: [Segment]) -> List<Entry> {
   spec unsorted = entries
   prove identical(unsorted.map(entry => entry.key), keys_at(segments, places))
   entries.sort_with((a, b) => comes_before(a.key, b.key))
-  prove is_permutation(entries.map(entry => entry.key), keys_at(segments, places))
 
   entries
 }

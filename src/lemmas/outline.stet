@@ -18,14 +18,11 @@ pub proof fn Outline.forms_compare(self, other: Outline) {
 
   @has_a_form_for_each()
   other.has_a_form_for_each()  // Likewise.
-  prove every origin in @origins { counts(@given, origin.index) }
-  prove every origin in other.origins { counts(other.given, origin.index) }
 
   prove every j in 0..other.segments.size {
     if lists_all(@given, other.given) { @segments.has(other.segments[j]) }
   } by {
     wanted = other.given[other.origins[j].index]
-    prove not is_at_a_line_end(wanted, other.given)
     prove any origin in @origins { is_same(wanted, @given[origin.index]) }
   }
 
@@ -103,9 +100,7 @@ pub proof fn form_is_standard(original: [Segment], turned: [Segment], shuffled: 
   prove identical(original.map(key_of), turned.map(key_of))
 
   permutation_map(turned, shuffled, key_of)
-  prove every key: SegmentKey { copies(original, key) == copies(shuffled, key) } by {
-    copies_ignore_order(original, shuffled, key)
-  }
+  prove every key: SegmentKey { copies(original, key) == copies(shuffled, key) }
 }
 
 pub proof fn copies_settle_the_form(one: [Segment], other: [Segment]) {

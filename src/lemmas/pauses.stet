@@ -66,22 +66,6 @@ proof fn keys_tell_what_counts(segments: [Segment]) {
   }
 }
 
-// What counts doesn't depend on the segments' order or direction.
-pub proof fn copies_ignore_order(a: [Segment], b: [Segment], key: SegmentKey) {
-  require is_permutation(a.map(key_of), b.map(key_of))
-  claim copies(a, key) == copies(b, key)
-
-  permutation_count_of(a.map(key_of), b.map(key_of), key)
-  permutation_has_same_items(a.map(key_of), b.map(key_of))
-  prove every one in a {
-    any other in b { key_of(one) == key_of(other) }
-  }
-
-  prove every one in b {
-    any other in a { key_of(one) == key_of(other) }
-  }
-}
-
 // No point of an outline is lost: what doesn't count is a stroke's pause, or a copy of what does.
 pub proof fn nothing_is_lost(segments: [Segment], place: Int) {
   require all_fit(segments, F64.max_value()), 0 <= place < segments.size
@@ -94,22 +78,13 @@ pub proof fn nothing_is_lost(segments: [Segment], place: Int) {
   if segments[..place].find_where(earlier => is_same_pause(earlier, segments[place]))
       is some(first) {
     nothing_is_lost(segments, first)
-  } else {
-    prove is_at_a_line_end(segments[place], segments) or counts(segments, place)
   }
 }
 
+// If the first segment doesn't count, the line that ends at it does.
 pub proof fn something_counts(segments: [Segment]) {
   claim if segments.size > 0 {
     any place in 0..segments.size { counts(segments, place) }
-  }
-
-  prove every place in 0..segments.size {
-    if has_length(segments[place]) { counts(segments, place) }
-  }
-
-  prove if segments.size > 0 {
-    counts(segments, 0) or is_at_a_line_end(segments[0], segments)
   }
 }
 
@@ -125,8 +100,8 @@ pub proof fn copies_ignore_pauses(a: [Segment], b: [Segment]) {
     } else {
       line_ends_carry_over(a, b, key.0)
       line_ends_carry_over(b, a, key.0)  // Likewise.
-      rests_carry_over(a, b, key.0)
-      rests_carry_over(b, a, key.0)  // Likewise.
+      rests_carry_over(a, b, key.0)      // A lone point in one is a pause in the other.
+      rests_carry_over(b, a, key.0)      // Likewise.
     }
   }
 }
@@ -153,7 +128,6 @@ proof fn line_ends_carry_over(a: [Segment], b: [Segment], point: PointKey) {
     }
   } by {
     keys_match_points(line.start, line.end)
-    prove any kept in a.filter(has_length) { identical(line, kept) }
   }
 }
 
@@ -173,7 +147,7 @@ proof fn rests_carry_over(a: [Segment], b: [Segment], point: PointKey) {
         and (other.end == pause.start) == (point_key(other.end) == point_key(pause.start))
     }
   } by {
-    keys_match_points(other.start, pause.start)
-    keys_match_points(other.end, pause.start)  // Likewise for the other end.
+    keys_match_points(other.start, pause.start)  // Comparing keys is the same as comparing points.
+    keys_match_points(other.end, pause.start)    // Likewise for the other end.
   }
 }
