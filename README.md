@@ -61,17 +61,17 @@ isn't finite, or a tolerance or joining distance that's negative or a NaN.
 
 A pen or a logger that stands still gives the same point again and again. Each repeat makes a pause:
 a segment whose two ends are exactly the same point. One with any length at all isn't a pause. You
-needn't clean pauses out, for `check` or for `survey`.
+needn't clean pauses out. **Every answer is, bit for bit, the one that you'd get by first removing
+each stroke's pauses, and all but the first copy of each lone point,** from both outlines.
 
-- **A stroke's pauses have no stretches.** Those are the pauses at an end of a segment that has a
-  length, in the same outline, wherever they come in the list. That segment shows the place.
-- **A lone point that strays has one stretch,** however often it's given, so that it isn't missed.
-  That's a pause anywhere else, even partway along a segment.
-- **Pauses still count** in the segment numbers, which are places in your list, and in the verdict
-  and the measurement. So a witness may name one.
+- **A stroke's pause** is one at an end of a segment that has a length, in the same outline,
+  wherever they come in the list. No witness or stretch names it.
+- **A lone point** is a pause anywhere else, even partway along a segment. It counts, and has one
+  stretch if it strays.
+- **Segment numbers** are still places in your list, with all the pauses counted.
 
-So resting at a corner or an end of a line adds no stretches. The exception is where a distance is
-within rounding of the tolerance. There a pause can tip the verdict, or how a line is cut up.
+A rest costs little more than reading it, wherever it is. Ten million pauses add about 0.1 seconds
+to a check, and 0.3 to a survey.
 
 ## Finding the places to mend
 
@@ -119,7 +119,8 @@ A check that passes or is undecided has no departures, and stray lengths of 0.
 
 The bounds already allow for rounding, so the true distance is between them. Each is within
 `rounding` of the distance that was found, and that's at most 1.2e-13 of the largest coordinate's
-size. Two lists of the same segments are exactly 0 apart, however often either repeats one.
+size. Two lists of the same segments are exactly 0 apart, however often either repeats one, and
+wherever a stroke rests.
 
 | Verdict | When | Stretches |
 |-|-|-|
@@ -133,26 +134,30 @@ that has a length.
 
 ## Speed
 
-On one core, the outlines in test/large.stet take up to 3 seconds to check with 100,000 segments a
-side, and up to 50 seconds and 700 MB with a million. They include curves, hatching and a waveform.
+On one core, the outlines in test/large.stet take up to 2 seconds to check with 100,000 segments a
+side, and up to 20 seconds and 750 MB with a million. They include curves, hatching and a waveform.
+The recordings in test/large_waves.stet take under a second to check or survey against clipped and
+quieter copies with 100,000 segments, and under 10 with a million.
 
-Some outlines are much slower, and their time can grow with the square of their size:
+Some outlines are much slower, and their time can grow with the square of their size. A check that
+passes or is undecided takes as long as `measure`. One that fails also has to find every stretch and
+its gap, so it can be slow even where `measure` is quick. These times are in seconds:
 
-| Slow case | Example | `measure` takes |
-|-|-|-|
-| Long edges that each pass many others at nearly the worst distance | 1,000 horizontal lines against 1,000 vertical ones | 9 seconds and 64 MB. 4,000 of each take 2 minutes and 1 GB. |
-| Long edges that cross at all angles | 100,000 random lines against a shifted copy | 45 seconds or more |
-| Many edges that meet at one point | 100,000 spokes against a shifted copy | 45 seconds |
-| A speck at the center of a circle | Circles of 100,000 edges, one a million times the other's size | 20 seconds |
-
-A check that fails takes longer still, since every crossing can start a new stretch. With a
-tolerance of 0, those 1,000 lines each way have two million, and take 24 seconds.
+| Slow case | Example | `measure` | A `check` that fails | Its `survey` |
+|-|-|-|-|-|
+| Long edges that each pass many others at nearly the worst distance | 1,000 horizontal lines against 1,000 vertical ones, at a tolerance of 0. With 4,000 of each, `measure` takes 80 seconds and 1 GB. | 5 | 11 | 14 |
+| Long edges that cross at all angles | 1,000 random lines across a unit square, against a copy that's shifted by 0.0002, at a tolerance of 0.00001. With 5,000, `measure` takes 4 seconds. | 0.01 | 8 | 10 |
+| Many edges that meet at one point | 4,000 spokes of length 100, against a copy that's shifted by 0.02, at a tolerance of 0.001. With 20,000, `measure` takes 2 seconds. | 0.08 | 8 | 8 |
+| A speck at the center of a circle | Circles of 100,000 edges, one a million times the other's size | 7 | 30 | 30 |
+| Many tiny segments or different lone points there, as from a pen that trembles | 10,000 copies of a tiny segment, in a circle of 100,000 edges | 0.05 | 30 | 33 |
+| Hatching that ends along a slant or a curve, far from the other outline | 100,000 slanted strokes against their own middle three fifths. Four times as many take seven times as long. | 1.4 | 4 | 4 |
 
 At any joining distance, `survey` takes up to about 3 times as long as `check` on the curves,
-hatching and waveform in test/large_surveys.stet. That's up to 4 seconds with 200,000 to 300,000
-stretches, and 45 seconds and 1.7 GB with ten times as many. It adds most where the check has least
-to do. Against a single segment, a spiral of 300 turns takes 5 times as long as its check, and 300
-long lines among 200,000 points take 7 times as long.
+hatching and waveform in test/large_surveys.stet, which include hatching at any slant inside a
+circle. That's up to 2 seconds with 200,000 to 300,000 stretches, and 25 seconds and 1.8 GB with ten
+times as many. It adds most where the check has least to do. Against a single segment, a spiral of
+300 turns takes 4 times as long as its check. Cross-hatching inside a polygon of 50 to 300 sides
+takes 5 or 6 times as long, and so do 300 long lines among 200,000 points.
 
 ## What's proved, and what's tested
 
@@ -168,22 +173,22 @@ These hold of a survey's report too.
   nothing else is. The fault named is the tolerance's, or else the earliest in the first outline, or
   else in the second.
 - Reordering or reversing segments changes neither the verdict nor any bit of the measurement's
-  bounds, witness points or `rounding`.
+  bounds, witness points or `rounding`. Nor does adding or removing a stroke's pauses or a lone
+  point's repeats.
 - A check passes exactly when the upper bound is within the tolerance, and fails exactly when the
   lower bound is beyond it. Its measurement is the one that `measure` returns.
 - `worst` is one of the two one-way gaps, and neither has a higher upper bound. It's `from_first` if
   they have the same bounds.
-- The worst gap's upper bound is 0 exactly when both outlines list the same segments. Pauses count
-  as segments here, so if only one outline rests at some point, a tolerance of 0 isn't passed.
+- The worst gap's upper bound is 0 exactly when both outlines list the same segments, apart from
+  strokes' pauses. A lone point counts as a segment here.
 - `rounding` is at most 1.2e-13 of the largest coordinate's size, or of 2.2e-308 if that's more.
 - A stretch's start, farthest witness and end are on one segment, in that order.
 - Every spot is at its stated fraction of the segment that it names, give or take an eighth of
   `rounding` in each coordinate.
-- A check lists stretches exactly when it fails, and none is on a stroke's pause. If the search
-  found no stretch, the check would list the worst point alone, even on a pause. That it never needs
-  to is only tested.
-- The step that leaves pauses out keeps all the stretches of segments that have a length, unchanged
-  and in order. Of a lone point's stretches, it keeps exactly one.
+- No spot names a stroke's pause, or any copy of a lone point but the first. The searches are given
+  all the other segments.
+- A check lists stretches exactly when it fails. If the search found no stretch, the check would
+  list the worst point alone. That it never needs to is only tested.
 
 ### Proved for `survey`
 
@@ -201,7 +206,7 @@ These hold of a survey's report too.
 ### Proved in part
 
 The searches save time by skipping most of each outline. It's proved that they have a reason for
-each skip, at 2^53 + 1 evenly spaced places along every segment.
+each skip, at 2^53 + 1 evenly spaced places along every segment that they're given.
 - **Finding the worst gap.** Unless the outlines list the same segments, each place lies between two
   places that are both close to one segment of the other outline. Close means no farther than the
   gap found, plus a quarter of `rounding`. The bounds leave room for that.
@@ -214,7 +219,8 @@ each skip, at 2^53 + 1 evenly spaced places along every segment.
 
 Getting from there to true distances takes three things that aren't proved: that the distance to a
 segment is convex, the triangle inequality, and limits on the error in each computed distance. Those
-limits are worked out by hand in the comments of src/geometry.stet, and tested.
+limits are worked out by hand in the comments of src/geometry.stet and src/rectangle.stet, and
+tested.
 
 ### Only tested
 
@@ -225,10 +231,10 @@ limits are worked out by hand in the comments of src/geometry.stet, and tested.
 - That a stretch's gap is the worst on that stretch. The departures' gaps and order rest on this, as
   does the first departure's showing the worst place.
 - The code around the search for what strays: that it passes in the right outlines and tolerance,
-  and lists everything that's found, in order, apart from the pauses that are left out. So it's only
-  tested that a lone point that strays reaches the report.
-- That a stroke with pauses has as many stretches as one without, where no distance is within
-  rounding of the tolerance.
+  and lists everything that's found, in order. So it's only tested that a lone point that strays
+  has one stretch in the report.
+- That pauses change no bit of the stretches, the departures or the totals, or of the witnesses'
+  fractions, and change no segment number except by moving it.
 - That two stretches share a departure exactly when a chain of neighbors links them, give or take
   `rounding`. The judges are the exact model, and a comparison of every pair.
 - That the lengths, totals and boxes are right.
