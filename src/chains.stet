@@ -16,9 +16,10 @@ internal fn chain_labels(segments: [Segment], distance: F64) -> List<Int> {
   claim result.size == segments.size
 
   if segments.is_empty() { return [] }
+  reach = distance + 3.0 * noise
   var search = Search {
-    tree: Tree(segments, distance),
-    reach: distance + 3.0 * noise,
+    tree: Tree(segments, reach),
+    reach,
     grasp: distance + 5.0 * noise,
     chains: Sets(segments.size),
     is_one_chain: List.filled(segments.size, false),

@@ -62,7 +62,8 @@ type Contents = leaf(Int, Int) | fork(Int, Int)
 // One of the tree's edges, and its distance from some point.
 pub data Neighbor { edge: Int, distance: F64 }
 
-// If the lookups will all be for one distance, giving it as `reach` arranges the edges to suit.
+// If the tree is for joining edges into chains, giving the distance as `reach` arranges them to
+// suit.
 internal fn Tree.new(segments: [Segment], reach: F64 = 0.0) -> Tree {
   require not segments.is_empty()
   proved require all_fit(segments, 1.0)
@@ -117,10 +118,10 @@ fn add_node(edit nodes: List<Node>, edit edges: [Edge], offset: Int, reach: F64)
 
 // Arranges the edges in two halves that a lookup can tell apart. That only affects its speed.
 //
-// Tiny edges beside long ones, such as a curve around hatching, are parted from them first. No one
-// cut gains much area by that, but until it's done, every node is as long as the hatching and holds
-// bits of both. So the more numerous kind is cut, and all of the other kind goes in the high half.
-// If lengths vary smoothly, as in noise, that would only make the halves overlap.
+// If there's a reach, tiny edges beside long ones, such as a curve around hatching, are parted from
+// them first. No one cut gains much area by that, but until it's done, every node holds bits of
+// both kinds, and never becomes one chain. So the more numerous kind is cut, and all of the other
+// kind goes in the high half. If lengths vary smoothly, that would only make the halves overlap.
 fn divide(edit edges: [Edge], spine: Segment, reach: F64) {
   proved require edges.size > leaf_size, are_scaled(edges)
   claim is_permutation(edges, old edges)
@@ -133,13 +134,13 @@ fn divide(edit edges: [Edge], spine: Segment, reach: F64) {
     return
   }
 
-  tiny = edges.filter(edge => edge.is_within(tiny_part, spine))
-  if tiny.size <= short / 2 {
+  tiny = if reach > 0.0 { edges.count(edge => edge.is_within(tiny_part, spine)) } else { 0 }
+  if tiny <= short / 2 {
     divide_long(edit edges, reach, _ => false)
-  } else if tiny.size < edges.size / 2 {
+  } else if tiny < edges.size / 2 {
     divide_long(edit edges, reach, edge => edge.is_within(tiny_part, spine))
   } else {
-    axis = widest_axis(tiny)
+    axis = widest_axis(edges.filter(edge => edge.is_within(tiny_part, spine)))
     divide_at_median(edit edges, edge => {
       if edge.is_within(tiny_part, spine) { edge.middle().dot(axis) } else { F64.infinity() }
     })
