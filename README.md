@@ -157,7 +157,7 @@ hatching and waveform in test/large_surveys.stet, which include hatching at any 
 circle. That's up to 2 seconds with 200,000 to 300,000 stretches, and 25 seconds and 1.8 GB with ten
 times as many. It adds most where the check has least to do. Against a single segment, a spiral of
 300 turns takes 4 times as long as its check. Cross-hatching inside a polygon of 50 to 300 sides
-takes 5 or 6 times as long, and so do 300 long lines among 200,000 points.
+takes 5 or 6 times as long, and 300 long lines among 200,000 points take 5.
 
 ## What's proved, and what's tested
 

@@ -23,6 +23,9 @@ const long_part = 0.25
 // A short edge is tiny if it's no more than this part.
 const tiny_part = 1.0 / 16.0
 
+// Tiny edges are a kind of their own if they outnumber the other short ones by this many to one.
+const tiny_majority = 32
+
 // Each level halves the edges, and no list has more than 2^56. A lookup counts the levels down,
 // which shows that it can't run out of stack.
 const most_levels = 56
@@ -135,7 +138,7 @@ fn divide(edit edges: [Edge], spine: Segment, reach: F64) {
   }
 
   tiny = if reach > 0.0 { edges.count(edge => edge.is_within(tiny_part, spine)) } else { 0 }
-  if tiny <= short / 2 {
+  if tiny <= tiny_majority * (short - tiny) {
     divide_long(edit edges, reach, _ => false)
   } else if tiny < edges.size / 2 {
     divide_long(edit edges, reach, edge => edge.is_within(tiny_part, spine))
