@@ -1,18 +1,16 @@
 import random
-import ./tests/shapes { Layout, dot, line, random_segments }
+import ./tests/answers { is_at }
+import ./tests/shapes { Layout, dot, line, random_segments, road }
 
-const road = [line(0.0, 0.0, 10.0, 0.0)]
 const broken_road = [line(0.0, 0.0, 2.0, 0.0), line(10.0, 0.0, 8.0, 0.0)]
 
 fn holds(gap: Gap, distance: F64) -> Bool {
   distance - 1e-11 < gap.bounds.lower <= distance <= gap.bounds.upper < distance + 1e-11
 }
 
-fn is_at(spot: Spot, x: F64, y: F64) -> Bool { (spot.point - Point { x, y }).length() < 1e-11 }
-
 test "the worst point is found in the middle of an edge, when every end matches" {
   Measurement { worst, from_first, from_second, .. } = measure(road, broken_road)
-  expect holds(worst, 3.0) and is_at(worst.farthest, 5.0, 0.0)
+  expect holds(worst, 3.0) and is_at(worst.farthest.point, 5.0, 0.0)
   expect worst == from_first and holds(from_second, 0.0)
 }
 
@@ -108,8 +106,8 @@ test "stretches come from both sides, in the caller's order and directions" {
   stretches = check(road, broken_road + [spur, spur], 1.0).stretches
   expect stretches.map(stretch => (stretch.start.side, stretch.start.segment))
     == [(Side.first, 0), (Side.second, 2), (Side.second, 3)]
-  expect is_at(stretches[0].start, 3.0, 0.0) and is_at(stretches[0].end, 7.0, 0.0)
-  expect is_at(stretches[1].start, 9.0, 4.0) and is_at(stretches[1].end, 9.0, 1.0)
+  expect is_at(stretches[0].start.point, 3.0, 0.0) and is_at(stretches[0].end.point, 7.0, 0.0)
+  expect is_at(stretches[1].start.point, 9.0, 4.0) and is_at(stretches[1].end.point, 9.0, 1.0)
   expect holds(stretches[0].gap, 3.0) and holds(stretches[1].gap, 4.0)
 }
 
@@ -142,8 +140,8 @@ test "an edge that's exactly at the tolerance isn't listed" {
 test "a tolerance of 0 lists just what the outlines don't share" {
   expect check(road, road, 0.0).verdict == :passed
   expect check(road, broken_road, 0.0).stretches is [only]
-    and is_at(only.start, 2.0, 0.0)
-    and is_at(only.end, 8.0, 0.0)
+    and is_at(only.start.point, 2.0, 0.0)
+    and is_at(only.end.point, 8.0, 0.0)
 }
 
 test "a tolerance that's negative or a NaN is refused" {

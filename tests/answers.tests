@@ -11,7 +11,8 @@ pub fn has_lengths(totals: Totals, whole: F64, stray: F64) -> Bool {
   is_about(totals.whole, whole) and is_about(totals.stray, stray)
 }
 
-pub fn is_at(point: Point, x: F64, y: F64) -> Bool { is_about(point.x, x) and is_about(point.y, y) }
+// This is for a point that's known exactly, and only allows for rounding.
+pub fn is_at(point: Point, x: F64, y: F64) -> Bool { (point - Point { x, y }).length() < 1e-11 }
 
 pub fn expect_departure(departure: Departure, side: Side, stretches: [Int], gap: F64, length: F64) {
   expect departure.side == side and departure.stretches == stretches

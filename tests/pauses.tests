@@ -6,9 +6,7 @@ import ../hausdorff {
 import ./answers {
   expect_departure, expect_identical, has_lengths, is_about, is_at, points, renumbered,
 }
-import ./shapes { dot, line }
-
-const road = [line(0.0, 0.0, 10.0, 0.0)]
+import ./shapes { dot, line, road }
 
 fn surveyed(first: [Segment], second: [Segment], tolerance: F64 = 1.0) -> Survey {
   found = survey(first, second, tolerance, 0.0)

@@ -9,6 +9,8 @@ pub fn line(x1: F64, y1: F64, x2: F64, y2: F64) -> Segment {
 
 pub fn dot(x: F64, y: F64) -> Segment { line(x, y, x, y) }
 
+pub const road = [line(0.0, 0.0, 10.0, 0.0)]
+
 // Ways to choose the ends of random segments, each of which is awkward in its own way.
 pub type Layout =
   | scattered

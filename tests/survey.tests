@@ -2,9 +2,7 @@
 
 import ../hausdorff { InvalidInput, Side, Totals, check, polygon, polyline, survey }
 import ./answers { expect_departure, has_lengths, is_at, points }
-import ./shapes { dot, line }
-
-const road = [line(0.0, 0.0, 10.0, 0.0)]
+import ./shapes { dot, line, road }
 
 test "a bump strays from a straight line, and the line from the bump" {
   bump = polyline(points([(0.0, 0.0), (5.0, 2.0), (10.0, 0.0)]))
@@ -18,7 +16,8 @@ test "a bump strays from a straight line, and the line from the bump" {
   expect is_at(peak.box.low, 3.75, 1.5) and is_at(peak.box.high, 6.25, 2.0)
   expect_departure(base, :second, [2], gap: 1.857, length: 1.9223)
   expect is_at(base.gap.farthest.point, 5.0, 0.0)
-  expect is_at(base.box.low, 4.0389, 0.0) and is_at(base.box.high, 5.9611, 0.0)
+  inset = 0.75 * 29.0.sqrt()  // About 4.0389, where the bump's sides are 1.5 from the line.
+  expect is_at(base.box.low, inset, 0.0) and is_at(base.box.high, 10.0 - inset, 0.0)
 }
 
 test "a missing corner counts once, even if one of its sides is repeated backward" {
