@@ -1,24 +1,13 @@
 // Outlines in which the pen rests, with answers that were worked out by hand.
 
 import ../hausdorff {
-  Bounds, Point, Segment, Side, Stretch, Survey, check, measure, polygon, polyline, survey,
+  Bounds, Measurement, Point, Side, Survey, check, measure, polygon, polyline, survey,
 }
 import ./answers {
-  expect_departure, expect_identical, has_lengths, is_about, is_at, points, renumbered,
+  expect_departure, expect_identical, expect_stretch, has_lengths, is_about, is_at, points,
+  renumbered, surveyed,
 }
 import ./shapes { dot, line, road }
-
-fn surveyed(first: [Segment], second: [Segment], tolerance: F64 = 1.0) -> Survey {
-  found = survey(first, second, tolerance, 0.0)
-  expect found.report == check(first, second, tolerance)
-  expect found.report.measurement == measure(first, second)
-  found
-}
-
-fn expect_stretch(stretch: Stretch, side: Side, segment: Int, from: F64, to: F64) {
-  expect stretch.start.side == side and stretch.start.segment == segment
-  expect is_about(stretch.start.fraction, from) and is_about(stretch.end.fraction, to)
-}
 
 fn listed(found: Survey, side: Side = :first) -> List<Int> {
   found.report.stretches
@@ -105,6 +94,39 @@ test "a lone point that strays is listed once, however long the pen rests there"
   expect_departure(high, :first, [0], gap: 3.0, length: 0.0)
   expect_departure(low, :first, [1], gap: 2.0, length: 0.0)
   expect_stretch(found.report.stretches[0], :first, 1, from: 0.0, to: 1.0)
+}
+
+test "an outline of lone points is measured, and has no length" {
+  found = surveyed(road, [dot(0.0, 3.0), dot(10.0, 1.0)], 5.0)
+  Measurement { worst, from_second, .. } = found.report.measurement
+  expect found.report.verdict == :failed
+  expect is_about(worst.bounds.upper, 5.4918) and is_at(worst.farthest.point, 4.6, 0.0)
+  expect is_about(from_second.bounds.upper, 3.0) and is_at(from_second.farthest.point, 0.0, 3.0)
+
+  [only] = found.report.stretches else panic("wrong count")
+  expect_stretch(only, :first, 0, from: 0.4, to: 0.5101)
+  expect found.second.whole == 0.0
+}
+
+test "a pause is a lone point if only a segment of the other outline ends there" {
+  report = surveyed(road + [dot(10.0, 3.0)], road + [line(10.0, 0.0, 10.0, 3.0)]).report
+  worst = report.measurement.worst
+  expect is_about(worst.bounds.upper, 1.5) and is_at(worst.farthest.point, 10.0, 1.5)
+  [only] = report.stretches else panic("wrong count")
+  expect_stretch(only, :second, 1, from: 0.3333, to: 0.6667)
+}
+
+test "a lone point partway along a stretch has one of its own, in the same departure" {
+  found = surveyed(road + [line(5.0, 0.0, 5.0, 4.0), dot(5.0, 3.0), dot(5.0, 3.0)], road)
+  [post, point] = found.report.stretches else panic("wrong count")
+  expect_stretch(post, :first, 1, from: 0.25, to: 1.0)
+  expect_stretch(point, :first, 2, from: 0.0, to: 1.0)
+  expect is_about(post.gap.bounds.upper, 4.0) and is_about(point.gap.bounds.upper, 3.0)
+
+  [both] = found.departures else panic("wrong count")
+  expect_departure(both, :first, [0, 1], gap: 4.0, length: 3.0)
+  expect is_at(both.box.low, 5.0, 1.0) and is_at(both.box.high, 5.0, 4.0)
+  expect is_about(found.first.whole, 14.0)
 }
 
 test "a pen that never moves still has a stretch" {

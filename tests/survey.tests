@@ -1,7 +1,9 @@
 // Surveys whose answers were worked out by hand.
 
 import ../hausdorff { InvalidInput, Side, Totals, check, polygon, polyline, survey }
-import ./answers { expect_departure, has_lengths, is_at, points }
+import ./answers {
+  expect_departure, expect_stretch, has_lengths, is_about, is_at, points, surveyed,
+}
 import ./shapes { dot, line, road }
 
 test "a bump strays from a straight line, and the line from the bump" {
@@ -45,6 +47,30 @@ test "two holes are one departure if they're within the joining distance" {
   [both] = survey(long_road, dashes, 1.0, 4.1).departures else panic("wrong count")
   expect_departure(both, :first, [0, 1], gap: 5.0, length: 12.0)
   expect is_at(both.box.low, 5.0, 0.0) and is_at(both.box.high, 21.0, 0.0)
+}
+
+test "stretches follow a segment that runs backward, and the worst is still ranked first" {
+  dashes = [line(0.0, 0.0, 4.0, 0.0), line(10.0, 0.0, 12.0, 0.0), line(22.0, 0.0, 30.0, 0.0)]
+  found = surveyed([line(30.0, 0.0, 0.0, 0.0)], dashes)
+  [wide, narrow] = found.report.stretches else panic("wrong count")
+  expect_stretch(wide, :first, 0, from: 0.3, to: 0.5667)
+  expect_stretch(narrow, :first, 0, from: 0.7, to: 0.8333)
+  expect is_about(wide.gap.bounds.upper, 5.0) and is_about(narrow.gap.bounds.upper, 3.0)
+
+  worst = found.departures[0]
+  expect worst.stretches == [0]
+  expect is_at(worst.box.low, 13.0, 0.0) and is_at(worst.box.high, 21.0, 0.0)
+}
+
+test "posts join at exactly the distance between them, and not just under it" {
+  posts = [line(1.0, 2.0, 1.0, 3.0), line(4.0, 2.0, 4.0, 5.0), line(7.0, 2.0, 7.0, 4.0)]
+  [fence] =
+    surveyed(road[..] + posts, road, joining_distance: 3.0).departures else panic("wrong count")
+  expect_departure(fence, :first, [0, 1, 2], gap: 5.0, length: 6.0)
+  expect is_at(fence.box.low, 1.0, 2.0) and is_at(fence.box.high, 7.0, 5.0)
+
+  apart = surveyed(road[..] + posts, road, joining_distance: 2.9999).departures
+  expect apart.map(departure => departure.stretches) == [[1], [2], [0]]
 }
 
 test "stretches join where they cross or meet in a T, and a point is a departure too" {
@@ -91,6 +117,26 @@ test "nothing strays in a check that's undecided" {
   found = survey(road, [line(0.0, 1.0, 10.0, 1.0)], 1.0, 0.0)
   expect found.report.verdict == :undecided and found.departures.is_empty()
   expect found.first == Totals { whole: 10.0, stray: 0.0 } and found.second == found.first
+}
+
+test "a line that's cut in two is undecided against itself, but only at a tolerance of 0" {
+  halves = polyline(points([(0.0, 0.0), (4.0, 0.0), (10.0, 0.0)]))
+  report = surveyed(road, halves, 0.0).report
+  expect report.verdict == :undecided and report.stretches.is_empty()
+  expect report.measurement.worst.bounds.lower == 0.0
+  expect surveyed(road, halves, 1e-9).report.verdict == :passed
+}
+
+test "a huge point that stands for no data hides a gap of an ordinary size" {
+  no_data = [dot(3.4e38, 3.4e38)]
+  bump = polyline(points([(0.0, 0.0), (5.0, 2.0), (10.0, 0.0)])) + no_data
+  found = surveyed(bump, road)
+  expect found.report.verdict == :failed and 1e25 < found.report.measurement.rounding < 4e25
+  [only] = found.report.stretches else panic("wrong count")
+  expect_stretch(only, :first, 2, from: 0.0, to: 1.0)
+  expect is_about(found.first.whole, 10.7703) and found.first.stray == 0.0
+
+  expect surveyed(bump, road[..] + no_data).report.verdict == :undecided
 }
 
 test "a length is infinite only if it's too large for a float" {
