@@ -1,13 +1,14 @@
 // Shows that two groups of edges are apart, by finding a clear strip between their convex hulls.
 //
-// The tree's capsules are too loose for that. Their round ends bulge past a row of strokes that end
-// flush, so at just under the distance between two such rows, they'd rule out almost nothing.
+// The shapes on the tree's nodes are too loose for that. A capsule's round ends bulge past a row of
+// strokes. A rectangle, which only some nodes have, does too unless the row is square to its
+// strokes. So at just under the distance between two rows, they could rule out almost nothing.
 //
 // This is the GJK algorithm. The steps from one hull to the other form a convex shape, and the
 // search moves a chord of that shape toward the origin.
 
+import ./edges { Edge }
 import ./geometry { Point, Segment, distance, noise }
-import ./tree { Edge }
 
 // The search usually ends in two or three. Giving up only means that the groups are split further.
 const most_tries = 8

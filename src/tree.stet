@@ -1,17 +1,15 @@
 // An index of segments that finds what's near a point or a path without looking at all of them.
 //
-// Each node has a capsule: a spine, and a radius that holds all of the node's segments. A capsule
-// hugs a slanted or gently curved outline, where an upright box would be mostly empty.
-//
-// But its round ends bulge past strokes that end flush, as a clipped waveform's do, so that from
-// beyond them nearly every node would seem nearer than its strokes. So a node whose strokes lie
-// side by side also has a rectangle along them, and a lookup skips it if either shape is too far
-// away.
+// Each node has a capsule that holds all of its segments. But a capsule's round ends bulge past
+// strokes that end flush, as a clipped waveform's do, so that from beyond them nearly every node
+// would seem nearer than its strokes. So a node whose strokes lie side by side also has a rectangle
+// along them, and a lookup skips it if either shape is too far away.
 
 part lemmas/tree
 
-import math { pi }
 import sorted
+import ./capsule { Capsule }
+import ./edges { Edge, are_scaled, run_of, spine_of, widest_axis }
 import ./geometry { Point, Segment, all_fit, closest_approach, distance, ends_fit, fits }
 import ./rectangle { Rectangle }
 
@@ -36,9 +34,6 @@ type Levels = Int where 0 <= it <= most_levels
 // lookup visit all the copies of a repeated segment.
 const tie = 2.0 * F64.epsilon()
 
-// A segment, and its position in the list that the tree was built from.
-pub data Edge { segment: Segment, rank: Int }
-
 // Edges that are close in the plane tend to be close in `edges`. The root is the last node.
 pub type Tree { pub readonly edges: List<Edge>, nodes: List<Node> }
   claim @edges.size > 0 and @nodes.size > 0
@@ -56,8 +51,6 @@ data Node {
   from: ProofOnly<Int>,
   to: ProofOnly<Int>,
 }
-
-data Capsule { spine: Segment, radius: F64 }
 
 // A range of the tree's edges, or two of its nodes.
 type Contents = leaf(Int, Int) | fork(Int, Int)
@@ -107,10 +100,10 @@ fn add_node(edit nodes: List<Node>, edit edges: [Edge], offset: Int, reach: F64)
     :fork(left, right)
   }
 
-  capsule = Capsule { spine, radius: radius_around(spine, edges) }
+  capsule = Capsule.around(edges, spine)
   nodes.push(Node {
     capsule,
-    rectangle: if lie_side_by_side(edges, spine) { rectangle_around(edges) } else { none },
+    rectangle: if lie_side_by_side(edges, spine) { Rectangle.around(edges) } else { none },
     contents,
     from: proof_only(offset),
     to: proof_only(offset + edges.size),
@@ -129,7 +122,7 @@ fn divide(edit edges: [Edge], spine: Segment, reach: F64) {
   proved require edges.size > leaf_size, are_scaled(edges)
   claim is_permutation(edges, old edges)
 
-  short = edges.count(edge => edge.is_within(long_part, spine))
+  short = edges.count(edge => is_within(edge, long_part, spine))
   if short == edges.size {
     // Short edges are near their middles, so those are enough to go by.
     axis = widest_axis(edges)
@@ -137,22 +130,22 @@ fn divide(edit edges: [Edge], spine: Segment, reach: F64) {
     return
   }
 
-  tiny = if reach > 0.0 { edges.count(edge => edge.is_within(tiny_part, spine)) } else { 0 }
+  tiny = if reach > 0.0 { edges.count(edge => is_within(edge, tiny_part, spine)) } else { 0 }
   if tiny <= tiny_majority * (short - tiny) {
     divide_long(edit edges, reach, _ => false)
   } else if tiny < edges.size / 2 {
-    divide_long(edit edges, reach, edge => edge.is_within(tiny_part, spine))
+    divide_long(edit edges, reach, edge => is_within(edge, tiny_part, spine))
   } else {
-    axis = widest_axis(edges.filter(edge => edge.is_within(tiny_part, spine)))
+    axis = widest_axis(edges.filter(edge => is_within(edge, tiny_part, spine)))
     divide_at_median(edit edges, edge => {
-      if edge.is_within(tiny_part, spine) { edge.middle().dot(axis) } else { F64.infinity() }
+      if is_within(edge, tiny_part, spine) { edge.middle().dot(axis) } else { F64.infinity() }
     })
   }
 }
 
 // Whether the edge is no longer than this part of the spine.
-inline fn Edge.is_within(self, part: F64, spine: Segment) -> Bool {
-  run_of(@segment).length_squared() <= (run_of(spine) * part).length_squared()
+inline fn is_within(edge: Edge, part: F64, spine: Segment) -> Bool {
+  run_of(edge.segment).length_squared() <= (run_of(spine) * part).length_squared()
 }
 
 // Long edges may overlap however far apart their middles are, so each way to cut them is tried.
@@ -163,50 +156,45 @@ fn divide_long(edit edges: [Edge], reach: F64, goes_last: pure fn(Edge) -> Bool)
   grain = grain_of(edges)
   var best = Cut.along, least = F64.infinity()
   for cut in Cut.all {
-    divide_at_median(edit edges, edge => edge.place(cut, grain, goes_last(edge)))
+    divide_at_median(edit edges, edge => sort_key(edge, cut, grain, goes_last(edge)))
     half = edges.size / 2
     area = area_in_reach(edges[..half], reach) + area_in_reach(edges[half..], reach)
     if area < least { (best, least) = (cut, area) }
   }
 
   if best is :across { return }  // That's usually the best, so it's tried last, and is still made.
-  divide_at_median(edit edges, edge => edge.place(best, grain, goes_last(edge)))
+  divide_at_median(edit edges, edge => sort_key(edge, best, grain, goes_last(edge)))
 }
 
 // What to order edges by: how far along the grain they are, their slant, or how far across it.
 type Cut = along | slant | across
 
-fn Edge.place(self, cut: Cut, grain: Point, is_last: Bool) -> F64 {
+fn sort_key(edge: Edge, cut: Cut, grain: Point, is_last: Bool) -> F64 {
   if is_last { return F64.infinity() }
   match cut {
-    :along => @middle().dot(grain)
-    :slant => @run_with(grain).cross(grain)
-    :across => @middle().cross(grain)
+    :along => edge.middle().dot(grain)
+    :slant => run_with(edge, grain).cross(grain)
+    :across => edge.middle().cross(grain)
   }
 }
 
 // The direction that the edges mostly lie in.
 fn grain_of(edges: [Edge]) -> Point {
   var grain = Point.zero()
-  for edge in edges { grain += edge.run_with(grain) }
+  for edge in edges { grain += run_with(edge, grain) }
   grain
 }
 
 // The step from one end of the edge to the other, whichever way doesn't go against the grain.
-fn Edge.run_with(self, grain: Point) -> Point {
-  run = run_of(@segment)
+fn run_with(edge: Edge, grain: Point) -> Point {
+  run = run_of(edge.segment)
   if run.dot(grain) < 0.0 { -run } else { run }
 }
 
-fn run_of(segment: Segment) -> Point { segment.end - segment.start }
-
-// The area of a capsule around the edges, and of all that's within reach of it.
 fn area_in_reach(edges: [Edge], reach: F64) -> F64 {
   proved require edges.size > 0, are_scaled(edges)
 
-  spine = spine_of(edges)
-  radius = radius_around(spine, edges) + reach
-  radius * (2.0 * run_of(spine).length() + pi * radius)
+  Capsule.around(edges, spine_of(edges)).area_within(reach)
 }
 
 // Moves the half of the edges whose places are lowest to the front. `select_nth` could do that
@@ -237,91 +225,9 @@ fn divide_at_median(edit edges: [Edge], place_of: pure fn(Edge) -> F64) {
   }
 }
 
-fn Edge.middle(self) -> Point { (@segment.start + @segment.end) * 0.5 }
-
-// The outermost points that have been seen.
-data Extremes { left: Point, right: Point, bottom: Point, top: Point }
-
-fn Extremes.new(point: Point) -> Extremes {
-  Extremes { left: point, right: point, bottom: point, top: point }
-}
-
-fn Extremes.add(edit self, point: Point) {
-  if point.x < @left.x { @left = point }
-  if point.x > @right.x { @right = point }
-  if point.y < @bottom.y { @bottom = point }
-  if point.y > @top.y { @top = point }
-}
-
-fn Extremes.is_wide(self) -> Bool { @right.x - @left.x >= @top.y - @bottom.y }
-
-fn spine_of(edges: [Edge]) -> Segment {
-  proved require edges.size > 0, are_scaled(edges)
-  claim ends_fit(result, 1.0)
-
-  var ends = Extremes(edges[0].segment.start)
-  for edge in edges {
-    ends.add(edge.segment.start)
-    ends.add(edge.segment.end)
-  }
-
-  if ends.is_wide() { return Segment { start: ends.left, end: ends.right } }
-  Segment { start: ends.bottom, end: ends.top }
-}
-
-fn radius_around(spine: Segment, edges: [Edge]) -> F64 {
-  proved require ends_fit(spine, 1.0), are_scaled(edges)
-  claim every edge in edges { Capsule { spine, radius: result }.holds(edge.segment) }
-
-  var radius = 0.0
-  for edge in edges {
-    invariant radius >= 0.0
-
-    farther_end = max(distance(spine, edge.segment.start), distance(spine, edge.segment.end))
-    radius = max(radius, farther_end)
-  }
-
-  radius
-}
-
 // A curve's edges add up to about its spine's length, and a rectangle would only slow its lookups.
 fn lie_side_by_side(edges: [Edge], spine: Segment) -> Bool {
   edges.sum(edge => run_of(edge.segment).length()) > 2.0 * run_of(spine).length()
-}
-
-fn rectangle_around(edges: [Edge]) -> Rectangle {
-  proved require edges.size > 0, are_scaled(edges)
-  claim every edge in edges { is_inside(edge.segment, result) }
-
-  var rectangle = Rectangle(squaring_direction(edges), edges[0].segment.start)
-  for at, edge in edges {
-    invariant rectangle.holds(edges[0].segment.start)
-    invariant every i in 0..at { is_inside(edges[i].segment, rectangle) }
-
-    rectangle.grow_to(edge.segment.start)
-    rectangle.grow_to(edge.segment.end)
-  }
-
-  rectangle
-}
-
-// A direction that the longest edges lie along or across. It has to be truer than the grain, which
-// short edges tilt. So each run is squared as a complex number, which gives long ones more weight,
-// and doubles the angles so that opposite runs agree. Then the sum's angle is halved.
-fn squaring_direction(edges: [Edge]) -> Point {
-  var sum = Point.zero()
-  for edge in edges { sum += run_of(edge.segment).rotate(run_of(edge.segment)) }
-  doubled = if sum.x < 0.0 { -sum } else { sum }
-  Point { x: doubled.x + doubled.length(), y: doubled.y }
-}
-
-// The axis that the edges' middles are most spread along.
-fn widest_axis(edges: [Edge]) -> Point {
-  proved require edges.size > 0
-
-  var middles = Extremes(edges[0].middle())
-  for edge in edges { middles.add(edge.middle()) }
-  if middles.is_wide() { Point { x: 1.0, y: 0.0 } } else { Point { x: 0.0, y: 1.0 } }
 }
 
 pub fn Tree.segment(self, edge: Int) -> Segment {
@@ -394,7 +300,7 @@ fn could_beat(clearance: F64, nearest: Neighbor) -> Bool {
 // is negative, so that the node that the point is deepest in comes first.
 inline fn Tree.clearance(self, node: Int, point: Point) -> F64 {
   Node { capsule, rectangle, .. } = @nodes[node]
-  clearance = distance(capsule.spine, point) - capsule.radius
+  clearance = capsule.gap_to(point)
   gap = (rectangle else return clearance).gap_to(point)
   if gap > 0.0 and gap > clearance { gap } else { clearance }
 }
@@ -443,7 +349,7 @@ fn Tree.contact_in(self, node: Int, levels: Levels, path: Segment, reach: F64) -
 
 fn Node.is_clear_of(self, path: Segment, reach: F64) -> Bool {
   (@rectangle is some(rectangle) and rectangle.gap_to_path(path) > reach)
-    or closest_approach(path, @capsule.spine).distance - @capsule.radius > reach
+    or @capsule.gap_to_path(path) > reach
 }
 
 // A range of the tree's edges: all of a node's, or some of a leaf's.
@@ -523,7 +429,7 @@ pub spec fn is_no_nearer(segment: Segment, point: Point, least: F64) -> Bool {
       capsule.holds(segment) and least <= distance(capsule.spine, point) - capsule.radius + slack
     })
     or any rectangle: Rectangle {
-      is_inside(segment, rectangle) and least <= rectangle.gap_to(point) + slack
+      rectangle.holds(segment) and least <= rectangle.gap_to(point) + slack
     }
 }
 
@@ -535,24 +441,8 @@ pub spec fn is_out_of_reach(segment: Segment, path: Segment, reach: F64) -> Bool
         and closest_approach(path, capsule.spine).distance - capsule.radius > reach
     })
     or any rectangle: Rectangle {
-      is_inside(segment, rectangle) and rectangle.gap_to_path(path) > reach
+      rectangle.holds(segment) and rectangle.gap_to_path(path) > reach
     }
-}
-
-spec fn are_scaled(edges: [Edge]) -> Bool {
-  every edge in edges { ends_fit(edge.segment, 1.0) }
-}
-
-// A capsule is convex, so it holds all of a segment if it holds both ends.
-spec fn Capsule.holds(self, segment: Segment) -> Bool {
-  ends_fit(@spine, 1.0)
-    and distance(@spine, segment.start) <= @radius
-    and distance(@spine, segment.end) <= @radius
-}
-
-// So is a rectangle.
-spec fn is_inside(segment: Segment, rectangle: Rectangle) -> Bool {
-  rectangle.holds(segment.start) and rectangle.holds(segment.end)
 }
 
 // The node's shapes hold all of its edges. `edges` starts at `offset` in the tree's list.
@@ -560,7 +450,7 @@ spec fn encloses(node: Node, edges: [Edge], offset: Int) -> Bool {
   offset <= node.from < node.to <= offset + edges.size
     and every i in node.from - offset..node.to - offset {
       node.capsule.holds(edges[i].segment)
-        and if node.rectangle is some(rectangle) { is_inside(edges[i].segment, rectangle) }
+        and if node.rectangle is some(rectangle) { rectangle.holds(edges[i].segment) }
     }
 }
 
