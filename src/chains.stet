@@ -18,7 +18,7 @@ internal fn chain_labels(segments: [Segment], distance: F64) -> List<Int> {
   if segments.is_empty() { return [] }
   reach = distance + 3.0 * noise
   var search = Search {
-    tree: Tree(segments, reach),
+    tree: Tree(segments, :chains(reach)),
     reach,
     grasp: distance + 5.0 * noise,
     chains: Sets(segments.size),

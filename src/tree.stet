@@ -7,22 +7,13 @@
 
 part lemmas/tree
 
-import sorted
 import ./capsule { Capsule }
-import ./edges { Edge, are_scaled, run_of, spine_of, widest_axis }
+import ./edges { Edge, are_scaled, run_of, spine_of }
 import ./geometry { Point, Segment, all_fit, closest_approach, distance, ends_fit, fits }
+import ./halving { Purpose, halve }
 import ./rectangle { Rectangle }
 
 const leaf_size = 4
-
-// An edge is long if it's more than this part of its node's spine, and otherwise short.
-const long_part = 0.25
-
-// A short edge is tiny if it's no more than this part.
-const tiny_part = 1.0 / 16.0
-
-// Tiny edges are a kind of their own if they outnumber the other short ones by this many to one.
-const tiny_majority = 32
 
 // Each level halves the edges, and no list has more than 2^56. A lookup counts the levels down,
 // which shows that it can't run out of stack.
@@ -58,9 +49,7 @@ type Contents = leaf(Int, Int) | fork(Int, Int)
 // One of the tree's edges, and its distance from some point.
 pub data Neighbor { edge: Int, distance: F64 }
 
-// If the tree is for joining edges into chains, giving the distance as `reach` arranges them to
-// suit.
-internal fn Tree.new(segments: [Segment], reach: F64 = 0.0) -> Tree {
+internal fn Tree.new(segments: [Segment], purpose: Purpose = :lookups) -> Tree {
   require not segments.is_empty()
   proved require all_fit(segments, 1.0)
   claim result.edges.size == segments.size
@@ -71,12 +60,12 @@ internal fn Tree.new(segments: [Segment], reach: F64 = 0.0) -> Tree {
 
   var edges = List.filled_by(segments.size, rank => Edge { segment: segments[rank], rank })
   var nodes = List<Node>()
-  _ = add_node(edit nodes, edit edges, 0, reach)
+  _ = add_node(edit nodes, edit edges, 0, purpose)
   Tree { edges, nodes }
 }
 
 // Adds a node for the edges that start at `offset` in the tree's list, and returns its index.
-fn add_node(edit nodes: List<Node>, edit edges: [Edge], offset: Int, reach: F64) -> Int {
+fn add_node(edit nodes: List<Node>, edit edges: [Edge], offset: Int, purpose: Purpose) -> Int {
   proved require edges.size > 0, are_scaled(edges), 0 <= offset <= (1 << 56) - edges.size
   claim is_permutation(edges, old edges)
   claim old nodes.size <= result and result == nodes.size - 1
@@ -92,10 +81,10 @@ fn add_node(edit nodes: List<Node>, edit edges: [Edge], offset: Int, reach: F64)
     :leaf(offset, offset + edges.size)
   } else {
     half = edges.size / 2
-    divide(edit edges, spine, reach)
+    halve(edit edges, spine, purpose)
 
-    left = add_node(edit nodes, edit edges[..half], offset, reach)
-    right = add_node(edit nodes, edit edges[half..], offset + half, reach)
+    left = add_node(edit nodes, edit edges[..half], offset, purpose)
+    right = add_node(edit nodes, edit edges[half..], offset + half, purpose)
 
     :fork(left, right)
   }
@@ -110,119 +99,6 @@ fn add_node(edit nodes: List<Node>, edit edges: [Edge], offset: Int, reach: F64)
   })
 
   nodes.size - 1
-}
-
-// Arranges the edges in two halves that a lookup can tell apart. That only affects its speed.
-//
-// If there's a reach, tiny edges beside long ones, such as a curve around hatching, are parted from
-// them first. No one cut gains much area by that, but until it's done, every node holds bits of
-// both kinds, and never becomes one chain. So the more numerous kind is cut, and all of the other
-// kind goes in the high half. If lengths vary smoothly, that would only make the halves overlap.
-fn divide(edit edges: [Edge], spine: Segment, reach: F64) {
-  proved require edges.size > leaf_size, are_scaled(edges)
-  claim is_permutation(edges, old edges)
-
-  short = edges.count(edge => is_within(edge, long_part, spine))
-  if short == edges.size {
-    // Short edges are near their middles, so those are enough to go by.
-    axis = widest_axis(edges)
-    divide_at_median(edit edges, edge => edge.middle().dot(axis))
-    return
-  }
-
-  tiny = if reach > 0.0 { edges.count(edge => is_within(edge, tiny_part, spine)) } else { 0 }
-  if tiny <= tiny_majority * (short - tiny) {
-    divide_long(edit edges, reach, _ => false)
-  } else if tiny < edges.size / 2 {
-    divide_long(edit edges, reach, edge => is_within(edge, tiny_part, spine))
-  } else {
-    axis = widest_axis(edges.filter(edge => is_within(edge, tiny_part, spine)))
-    divide_at_median(edit edges, edge => {
-      if is_within(edge, tiny_part, spine) { edge.middle().dot(axis) } else { F64.infinity() }
-    })
-  }
-}
-
-// Whether the edge is no longer than this part of the spine.
-inline fn is_within(edge: Edge, part: F64, spine: Segment) -> Bool {
-  run_of(edge.segment).length_squared() <= (run_of(spine) * part).length_squared()
-}
-
-// Long edges may overlap however far apart their middles are, so each way to cut them is tried.
-fn divide_long(edit edges: [Edge], reach: F64, goes_last: pure fn(Edge) -> Bool) {
-  proved require edges.size > leaf_size, are_scaled(edges)
-  claim is_permutation(edges, old edges)
-
-  grain = grain_of(edges)
-  var best = Cut.along, least = F64.infinity()
-  for cut in Cut.all {
-    divide_at_median(edit edges, edge => sort_key(edge, cut, grain, goes_last(edge)))
-    half = edges.size / 2
-    area = area_in_reach(edges[..half], reach) + area_in_reach(edges[half..], reach)
-    if area < least { (best, least) = (cut, area) }
-  }
-
-  if best is :across { return }  // That's usually the best, so it's tried last, and is still made.
-  divide_at_median(edit edges, edge => sort_key(edge, best, grain, goes_last(edge)))
-}
-
-// What to order edges by: how far along the grain they are, their slant, or how far across it.
-type Cut = along | slant | across
-
-fn sort_key(edge: Edge, cut: Cut, grain: Point, is_last: Bool) -> F64 {
-  if is_last { return F64.infinity() }
-  match cut {
-    :along => edge.middle().dot(grain)
-    :slant => run_with(edge, grain).cross(grain)
-    :across => edge.middle().cross(grain)
-  }
-}
-
-// The direction that the edges mostly lie in.
-fn grain_of(edges: [Edge]) -> Point {
-  var grain = Point.zero()
-  for edge in edges { grain += run_with(edge, grain) }
-  grain
-}
-
-// The step from one end of the edge to the other, whichever way doesn't go against the grain.
-fn run_with(edge: Edge, grain: Point) -> Point {
-  run = run_of(edge.segment)
-  if run.dot(grain) < 0.0 { -run } else { run }
-}
-
-fn area_in_reach(edges: [Edge], reach: F64) -> F64 {
-  proved require edges.size > 0, are_scaled(edges)
-
-  Capsule.around(edges, spine_of(edges)).area_within(reach)
-}
-
-// Moves the half of the edges whose places are lowest to the front. `select_nth` could do that
-// alone, but the prover can't use its claim that no edge is lost.
-fn divide_at_median(edit edges: [Edge], place_of: pure fn(Edge) -> F64) {
-  require not edges.is_empty()
-  claim is_permutation(edges, old edges)
-
-  var places = edges.map(edge => place_of(edge))
-  sorted.select_nth(edit places, edges.size / 2, (a, b) => a < b)
-  median = places[edges.size / 2]
-
-  var low: Size = 0, at: Size = 0, high = edges.size
-  while at < high {
-    place = place_of(edges[at])
-    if place > median {
-      high -= 1
-      edges.swap(at, high)
-      continue
-    }
-
-    if place < median {
-      edges.swap(at, low)
-      low += 1
-    }
-
-    at += 1
-  }
 }
 
 // A curve's edges add up to about its spine's length, and a rectangle would only slow its lookups.

@@ -29,15 +29,6 @@ test "a path has a contact if it reaches any edge in a plain list" (seed: u32, l
   }
 }
 
-test "edges are divided at their median, even if many tie" (seed: u32, layout: Layout) {
-  var rng = random.new(seed)
-  var edges =
-    random_segments(edit rng, layout, 2 + seed % 40).map(segment => Edge { segment, rank: 0 })
-  divide_at_median(edit edges, edge => edge.middle().x)
-  places = edges.map(edge => edge.middle().x)
-  expect places[..places.size / 2].all(low => places[places.size / 2..].all(high => low <= high))
-}
-
 // Drawings whose strokes hardly cross, so that an index can keep them apart.
 type Drawing = curve | wave | ragged_hatching | diameters | nested_boxes
 
