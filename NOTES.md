@@ -1,7 +1,11 @@
 # Notes
 
 ## Open questions
-None.
+- Should lookups be made faster for a gentle wave that's far from the other outline? A wave whose
+  edges add up to at most twice its width is indexed as a curve. From 1,000 times its height away,
+  a lookup can then open over ten times the usual number of nodes, as src/tree.tests allows. The
+  answers are right. Lowering the 2.0 in `lie_side_by_side` helps, but changes some answers' bits,
+  so it's left for a ticket that allows that.
 
 ## Rules that must always hold
 1. The true distance is never outside the bounds, even if the worst point is in the middle of an
