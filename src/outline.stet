@@ -4,7 +4,11 @@
 
 part lemmas/outline
 
-import ./geometry { Point, Segment, all_fit, ends_fit, fits }
+import ./geometry { Segment, all_fit, ends_fit }
+import ./keys {
+  SegmentKey, comes_before, directed_key, form_keeps_its_key, is_reversed, key_of,
+  keys_match_points, segment_of,
+}
 import ./pauses {
   copies, counts, have_same_copies, is_at_a_line_end, keys_at, nothing_is_lost, places_that_count,
   something_counts,
@@ -46,7 +50,7 @@ pub fn Outline.new(segments: [Segment]) -> Outline {
   entries = sorted_entries(segments)
   prove every entry in entries {
     if all_fit(segments, F64.max_value()) {
-      place_of(segment_of(entry.key)) == entry.key
+      directed_key(segment_of(entry.key)) == entry.key
         and ends_fit(segment_of(entry.key), F64.max_value())
     }
   } by {
@@ -124,37 +128,6 @@ fn sorted_entries(segments: [Segment]) -> List<Entry> {
   entries
 }
 
-// Coordinates as whole numbers in the same order, so that keys only tie if they're the same.
-pub type PointKey = (u64, u64)
-pub type SegmentKey = (PointKey, PointKey)
-
-// Adding 0 turns -0 into 0, which is the same place.
-pub fn point_key(point: Point) -> PointKey {
-  claim if fits(point, F64.max_value()) { point_of(result) == point }
-
-  ((point.x + 0.0).ordered_bits(), (point.y + 0.0).ordered_bits())
-}
-
-fn point_of(key: PointKey) -> Point {
-  Point { x: F64.from_ordered_bits(key.0), y: F64.from_ordered_bits(key.1) }
-}
-
-pub fn standard_form(segment: Segment) -> Segment { segment_of(key_of(segment)) }
-
-// Whether the segment's standard form runs the other way.
-pub fn is_reversed(segment: Segment) -> Bool { point_key(segment.end) < point_key(segment.start) }
-
-pub fn key_of(segment: Segment) -> SegmentKey {
-  (start, end) = (point_key(segment.start), point_key(segment.end))
-  if is_reversed(segment) { (end, start) } else { (start, end) }
-}
-
-fn segment_of(key: SegmentKey) -> Segment {
-  Segment { start: point_of(key.0), end: point_of(key.1) }
-}
-
-fn comes_before(a: SegmentKey, b: SegmentKey) -> Bool { a < b }
-
 // The segment is the original's standard form, and unless that isn't finite, has the same ends.
 pub spec fn stands_for(segment: Segment, original: Segment, is_turned: Bool) -> Bool {
   identical(segment, segment_of(key_of(original)))
@@ -169,15 +142,10 @@ pub spec fn is_copy(segment: Segment, original: Segment, is_turned: Bool) -> Boo
   }
 }
 
-spec fn place_of(segment: Segment) -> SegmentKey {
-  opaque
-  (point_key(segment.start), point_key(segment.end))
-}
-
 // The segments are finite, and in order.
 pub spec fn is_standard(segments: [Segment]) -> Bool {
   all_fit(segments, F64.max_value()) and every i in 0..segments.size {
-    every j in 0..i { place_of(segments[j]) <= place_of(segments[i]) }
+    every j in 0..i { directed_key(segments[j]) <= directed_key(segments[i]) }
   }
 }
 

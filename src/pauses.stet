@@ -4,7 +4,7 @@
 part lemmas/pauses
 
 import ./geometry { Segment, all_fit }
-import ./outline { PointKey, SegmentKey, key_of, keys_match_points, point_key }
+import ./keys { PointKey, SegmentKey, key_of, keys_match_points, point_key }
 
 // The places in the list of the segments that count, in order.
 pub fn places_that_count(segments: [Segment]) -> List<Int> {

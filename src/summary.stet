@@ -10,7 +10,8 @@ import ../hausdorff {
 import ./bounds { is_above }
 import ./chains { chain_labels }
 import ./geometry { Segment, all_fit, ends_fit }
-import ./outline { Outline, is_reversed, is_same, standard_form }
+import ./keys { is_reversed, standard_form }
+import ./outline { Outline, is_same }
 import ./scale { Scale }
 import ./scene { Side }
 

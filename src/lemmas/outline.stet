@@ -46,39 +46,6 @@ proof fn Outline.has_a_form_for_each(self) {
   }
 }
 
-pub proof fn keys_match_points(a: Point, b: Point) {
-  require fits(a, F64.max_value()), fits(b, F64.max_value())
-  claim (a == b) == (point_key(a) == point_key(b))
-
-  // Keys are compared a coordinate at a time.
-  bits_match_numbers(a.x, b.x)
-  bits_match_numbers(a.y, b.y)  // Likewise.
-}
-
-proof fn bits_match_numbers(a: F64, b: F64) {
-  require a.is_finite(), b.is_finite()
-  claim (a == b) == ((a + 0.0).ordered_bits() == (b + 0.0).ordered_bits())
-}
-
-proof fn places_match_segments(a: Segment, b: Segment) {
-  about place_of(a), place_of(b)
-  claim if ends_fit(a, F64.max_value()) and ends_fit(b, F64.max_value()) {
-    (a == b) == (place_of(a) == place_of(b))
-  } by {
-    keys_match_points(a.start, b.start)
-    keys_match_points(a.end, b.end)  // Likewise for the other end.
-  }
-}
-
-proof fn form_keeps_its_key(segment: Segment) {
-  require ends_fit(segment, F64.max_value())
-  claim ends_fit(segment_of(key_of(segment)), F64.max_value())
-  claim place_of(segment_of(key_of(segment))) == key_of(segment)
-
-  keys_match_points(point_of(point_key(segment.start)), segment.start)
-  keys_match_points(point_of(point_key(segment.end)), segment.end)
-}
-
 proof fn same_has_same_form(a: Segment, b: Segment) {
   require ends_fit(a, F64.max_value()), ends_fit(b, F64.max_value())
   claim (segment_of(key_of(a)) == segment_of(key_of(b))) == is_same(b, a)
