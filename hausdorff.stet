@@ -5,7 +5,7 @@
 // A pause is a segment whose two ends are the same point. It's a stroke's pause if a segment of its
 // outline that has a length ends there, and otherwise it's a lone point. Every answer is that of
 // the outlines without their strokes' pauses and with just the first copy of each lone point,
-// except that segment numbers are places in the lists as they were given.
+// except that segment numbers are indexes in the lists as they were given.
 
 pub module
 
@@ -14,8 +14,8 @@ must terminate
 
 import ./src/bounds { is_above }
 import ./src/geometry { all_fit, nearest_fraction }
-import ./src/outline { Outline, copies_settle_the_form, lists_all }
-import ./src/pauses { counts, have_same_copies }
+import ./src/outline { Outline, what_counts_settles_the_form, has_all_that_count }
+import ./src/pauses { counts, same_segments_count }
 import ./src/probe { Sample, Span, fraction_of, fractions_keep_order }
 import ./src/scale { Scale }
 import ./src/scene { Scene, is_scaled_from }
@@ -126,7 +126,8 @@ pub fn measure(first: [Segment], second: [Segment]) -> Measurement fails Invalid
   claim if succeeds { has_the_worst(result) }
   claim if succeeds { is_rounding_small(result.rounding, first, second) }
   claim if succeeds {
-    (result.worst.bounds.upper == 0.0) == (lists_all(first, second) and lists_all(second, first))
+    (result.worst.bounds.upper == 0.0)
+      == (has_all_that_count(first, second) and has_all_that_count(second, first))
   }
 
   claim if succeeds {
@@ -241,7 +242,8 @@ type Comparison { first: Outline, second: Outline, scene: Scene }
   claim is_scaled_from(@scene.first, @first.segments, @scene.scale)
   claim is_scaled_from(@scene.second, @second.segments, @scene.scale)
   claim @scene.is_exact_match
-    == (lists_all(@first.given, @second.given) and lists_all(@second.given, @first.given))
+    == (has_all_that_count(@first.given, @second.given)
+      and has_all_that_count(@second.given, @first.given))
 
 fn Comparison.new(first_segments: [Segment], second_segments: [Segment]) -> Comparison {
   claim if succeeds {
@@ -321,7 +323,7 @@ fn Comparison.gap(self, side: Side, peak: Sample) -> Gap {
 
 fn Comparison.spot(self, side: Side, edge_index: Int, fraction: F64) -> Spot {
   proved require 0 <= edge_index < @scene.tree(side).edges.size, 0.0 <= fraction <= 1.0
-  claim is_on_its_segment(result, @first.given, @second.given, @scene.scale)
+  claim is_on_a_counted_segment(result, @first.given, @second.given, @scene.scale)
 
   edge = @scene.tree(side).edges[edge_index]
   outline = if side is :first { @first } else { @second }
@@ -403,7 +405,12 @@ spec fn Comparison.is_worst_gap(self, side: Side, gap: Gap) -> Bool {
 }
 
 // The spot is where it says, on a segment that isn't a stroke's pause or a lone point's repeat.
-spec fn is_on_its_segment(spot: Spot, first: [Segment], second: [Segment], scale: Scale) -> Bool {
+spec fn is_on_a_counted_segment(
+  spot: Spot,
+  first: [Segment],
+  second: [Segment],
+  scale: Scale,
+) -> Bool {
   segments = if spot.side is :first { first } else { second }
   counts(segments, spot.segment)
     and scale.is_along(segments[spot.segment], spot.fraction, spot.point)
@@ -419,8 +426,8 @@ spec fn has_witnesses(
 ) -> Bool {
   gap.farthest.side == side
     and gap.nearest.side != side
-    and is_on_its_segment(gap.farthest, first, second, scale)
-    and is_on_its_segment(gap.nearest, first, second, scale)
+    and is_on_a_counted_segment(gap.farthest, first, second, scale)
+    and is_on_a_counted_segment(gap.nearest, first, second, scale)
 }
 
 // Both ends and the worst point between them are on the one segment that they all name.
@@ -435,8 +442,8 @@ spec fn names_its_segment(
     and start.segment == end.segment
     and start.segment == gap.farthest.segment
     and start.fraction <= gap.farthest.fraction <= end.fraction
-    and is_on_its_segment(start, first, second, scale)
-    and is_on_its_segment(end, first, second, scale)
+    and is_on_a_counted_segment(start, first, second, scale)
+    and is_on_a_counted_segment(end, first, second, scale)
     and has_witnesses(gap, start.side, first, second, scale)
 }
 
@@ -493,20 +500,25 @@ spec fn is_same_gap(a: Gap, b: Gap) -> Bool {
 }
 
 // The laws in proved.stet rest on this: a measurement depends only on the standard forms.
-internal proof fn only_the_form_counts(a: [Segment], b: [Segment], c: [Segment], d: [Segment]) {
-  require have_same_copies(a, c), have_same_copies(b, d)
+internal proof fn what_counts_settles_the_measurement(
+  a: [Segment],
+  b: [Segment],
+  c: [Segment],
+  d: [Segment],
+) {
+  require same_segments_count(a, c), same_segments_count(b, d)
   claim if measure(a, b) returns before {
     if measure(c, d) returns after { are_alike(before, after) }
   }
 
   if Comparison(a, b) succeeds and Comparison(c, d) succeeds {
-    copies_settle_the_form(a, c)
-    copies_settle_the_form(b, d)  // Likewise.
-    only_the_scene_counts(Comparison(a, b), Comparison(c, d))
+    what_counts_settles_the_form(a, c)
+    what_counts_settles_the_form(b, d)  // Likewise.
+    the_scene_settles_the_measurement(Comparison(a, b), Comparison(c, d))
   }
 }
 
-proof fn only_the_scene_counts(a: Comparison, b: Comparison) {
+proof fn the_scene_settles_the_measurement(a: Comparison, b: Comparison) {
   require identical(a.scene, b.scene)
   claim are_alike(a.measurement(), b.measurement())
 }

@@ -1,8 +1,8 @@
 // Laws about more than one call. This file is only here for its proofs.
 
-import ./hausdorff { Segment, are_alike, check, measure, only_the_form_counts }
-import ./src/outline { differ_in_direction, form_is_standard }
-import ./src/pauses { copies_ignore_pauses, differ_in_pauses }
+import ./hausdorff { Segment, are_alike, check, measure, what_counts_settles_the_measurement }
+import ./src/outline { differ_in_direction, rearranging_keeps_what_counts }
+import ./src/pauses { resting_keeps_what_counts, differ_in_pauses }
 
 // An outline as it was given, then with any of its segments reversed, and then in any order.
 pub data Rearrangement { original: List<Segment>, turned: List<Segment>, shuffled: List<Segment> }
@@ -25,9 +25,11 @@ pub proof fn check_ignores_order_and_direction(
     }
   }
 
-  form_is_standard(first.original, first.turned, first.shuffled)
-  form_is_standard(second.original, second.turned, second.shuffled)  // Likewise.
-  only_the_form_counts(first.original, second.original, first.shuffled, second.shuffled)
+  rearranging_keeps_what_counts(first.original, first.turned, first.shuffled)
+  rearranging_keeps_what_counts(second.original, second.turned, second.shuffled)  // Likewise.
+  what_counts_settles_the_measurement(
+    first.original, second.original, first.shuffled, second.shuffled,
+  )
 }
 
 // Nor does it change what's measured.
@@ -38,9 +40,11 @@ pub proof fn measure_ignores_order_and_direction(first: Rearrangement, second: R
     if measure(first.shuffled, second.shuffled) returns after { are_alike(before, after) }
   }
 
-  form_is_standard(first.original, first.turned, first.shuffled)
-  form_is_standard(second.original, second.turned, second.shuffled)  // Likewise.
-  only_the_form_counts(first.original, second.original, first.shuffled, second.shuffled)
+  rearranging_keeps_what_counts(first.original, first.turned, first.shuffled)
+  rearranging_keeps_what_counts(second.original, second.turned, second.shuffled)  // Likewise.
+  what_counts_settles_the_measurement(
+    first.original, second.original, first.shuffled, second.shuffled,
+  )
 }
 
 // An outline, and the same with strokes' pauses or lone points' repeats added or removed anywhere.
@@ -71,8 +75,10 @@ pub proof fn measure_ignores_pauses(first: Resting, second: Resting) {
 
   if measure(first.original, second.original) succeeds
       and measure(first.rested, second.rested) succeeds {
-    copies_ignore_pauses(first.original, first.rested)
-    copies_ignore_pauses(second.original, second.rested)  // Likewise.
-    only_the_form_counts(first.original, second.original, first.rested, second.rested)
+    resting_keeps_what_counts(first.original, first.rested)
+    resting_keeps_what_counts(second.original, second.rested)  // Likewise.
+    what_counts_settles_the_measurement(
+      first.original, second.original, first.rested, second.rested,
+    )
   }
 }

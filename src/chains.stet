@@ -32,8 +32,10 @@ internal fn chain_labels(segments: [Segment], distance: F64) -> List<Int> {
 // Groups are passed over if they're beyond `reach`, and two edges are linked if they're within
 // `grasp`. With a single threshold, rounding could leave many pairs that are neither.
 //
-// `chains` holds the edges' ranks. `is_one_chain` says which groups are known to be, by their
-// middles.
+// `chains` has a set of the edges' ranks for each chain that's been found so far.
+//
+// `is_one_chain[group.middle()]` is true once all of that group's edges are known to be in one
+// chain. A group's middle can stand for it, since no two groups of several edges share one.
 type Search { tree: Tree, reach: F64, grasp: F64, chains: Sets, is_one_chain: List<Bool> }
   claim @chains.parents.size == @tree.edges.size and @is_one_chain.size == @tree.edges.size
 

@@ -10,8 +10,8 @@ import ./keys {
   keys_match_points, segment_of,
 }
 import ./pauses {
-  copies, counts, have_same_copies, is_at_a_line_end, keys_at, nothing_is_lost, places_that_count,
-  something_counts,
+  times_counted, counts, same_segments_count, is_strokes_pause, keys_at, nothing_is_lost,
+  indexes_that_count, something_counts,
 }
 
 // Where a segment is in the caller's list, and whether it runs the other way there.
@@ -96,7 +96,7 @@ data Entry { key: SegmentKey, origin: Origin }
 
 fn sorted_entries(segments: [Segment]) -> List<Entry> {
   claim every key: SegmentKey {
-    result.map(entry => entry.key).count_of(key) == copies(segments, key)
+    result.map(entry => entry.key).count_of(key) == times_counted(segments, key)
   }
 
   claim every i in 0..result.size {
@@ -115,14 +115,14 @@ fn sorted_entries(segments: [Segment]) -> List<Entry> {
     }
   }
 
-  places = places_that_count(segments)
-  var entries = places.map(index => {
+  indexes = indexes_that_count(segments)
+  var entries = indexes.map(index => {
     segment = segments[index]
     Entry { key: key_of(segment), origin: Origin { index, is_reversed: is_reversed(segment) } }
   })
 
   spec unsorted = entries
-  prove identical(unsorted.map(entry => entry.key), keys_at(segments, places))
+  prove identical(unsorted.map(entry => entry.key), keys_at(segments, indexes))
   entries.sort_with((a, b) => comes_before(a.key, b.key))
 
   entries
@@ -149,11 +149,12 @@ pub spec fn is_standard(segments: [Segment]) -> Bool {
   }
 }
 
-// Apart from strokes' pauses, each of `wanted` is in `segments`, one way round or the other.
-pub spec fn lists_all(segments: [Segment], wanted: [Segment]) -> Bool {
+// Each of `wanted` is a stroke's pause, or is the same as a segment that counts in `segments`, one
+// way round or the other.
+pub spec fn has_all_that_count(segments: [Segment], wanted: [Segment]) -> Bool {
   every segment in wanted {
-    is_at_a_line_end(segment, wanted) or any other in segments {
-      is_same(segment, other) and not is_at_a_line_end(other, segments)
+    is_strokes_pause(segment, wanted) or any other in segments {
+      is_same(segment, other) and not is_strokes_pause(other, segments)
     }
   }
 }

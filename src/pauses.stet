@@ -1,42 +1,49 @@
-// Decides which of an outline's segments count. A pause is a segment with both ends at one point.
-// A stroke's pauses don't count, and nor do a lone point's repeats, so nothing ever measures them.
+// Decides which of an outline's segments count, in the words of "Pauses" in README.md.
+//
+// A pause is a segment with both ends at one point. It's a stroke's pause if a segment that has a
+// length ends there, and otherwise it's a lone point. The segments that count are those that have a
+// length, and the first copy of each lone point. Nothing ever measures the rest.
 
 part lemmas/pauses
 
 import ./geometry { Segment, all_fit }
 import ./keys { PointKey, SegmentKey, key_of, keys_match_points, point_key }
 
-// The places in the list of the segments that count, in order.
-pub fn places_that_count(segments: [Segment]) -> List<Int> {
-  claim every place in result { 0 <= place < segments.size }
+// The indexes in the list of the segments that count, in order.
+pub fn indexes_that_count(segments: [Segment]) -> List<Int> {
+  claim every index in result { 0 <= index < segments.size }
   claim if all_fit(segments, F64.max_value()) {
-    every place in 0..segments.size { result.has(place) == counts(segments, place) }
+    every index in 0..segments.size { result.has(index) == counts(segments, index) }
   } by {
     keys_tell_what_counts(segments)
   }
 
   claim every key: SegmentKey {
-    keys_at(segments, result).count_of(key) == copies(segments, key)
+    keys_at(segments, result).count_of(key) == times_counted(segments, key)
   }
 
-  var unlisted = lone_points(segments), places = List<Int>()
-  for place, segment in segments {
-    invariant every listed in places { 0 <= listed < place }
-    invariant every earlier in 0..place { places.has(earlier) == is_kept(segments, earlier) }
+  var unlisted = lone_points(segments), indexes = List<Int>()
+  for index, segment in segments {
+    invariant every listed in indexes { 0 <= listed < index }
+    invariant every earlier in 0..index {
+      indexes.has(earlier) == counts_by_keys(segments, earlier)
+    }
+
     invariant every point: PointKey {
-      unlisted.has(point) == (is_lone(segments, point) and not rests_at(segments, place, point))
+      unlisted.has(point)
+        == (is_lone_point(segments, point) and not rests_at(segments, index, point))
     }
 
     invariant every key: SegmentKey {
-      keys_at(segments, places).count_of(key) == copies_before(segments, place, key)
+      keys_at(segments, indexes).count_of(key) == times_counted_before(segments, index, key)
     }
 
     if not is_pause(segment) or unlisted.swap_remove(point_key(segment.start)) {
-      places.push(place)
+      indexes.push(index)
     }
   }
 
-  places
+  indexes
 }
 
 // This needs the caller's own coordinates, since scaling can shrink a tiny segment to a point.
@@ -44,19 +51,19 @@ fn is_pause(segment: Segment) -> Bool { point_key(segment.start) == point_key(se
 
 // The points that have a pause, and where no segment that has a length ends.
 fn lone_points(segments: [Segment]) -> Set<PointKey> {
-  claim every point: PointKey { result.has(point) == is_lone(segments, point) }
+  claim every point: PointKey { result.has(point) == is_lone_point(segments, point) }
 
   var points = Set<PointKey>()
-  for place, segment in segments {
-    invariant every point: PointKey { points.has(point) == rests_at(segments, place, point) }
+  for index, segment in segments {
+    invariant every point: PointKey { points.has(point) == rests_at(segments, index, point) }
 
     if is_pause(segment) { points.add(point_key(segment.start)) }
   }
 
-  for place, segment in segments {
+  for index, segment in segments {
     invariant every point: PointKey {
       points.has(point)
-        == (rests_at(segments, segments.size, point) and not ends_at(segments, place, point))
+        == (rests_at(segments, segments.size, point) and not ends_at(segments, index, point))
     }
 
     if is_pause(segment) { continue }
@@ -67,11 +74,11 @@ fn lone_points(segments: [Segment]) -> Set<PointKey> {
   points
 }
 
-// The segment at this place has a length, or is the first copy of a lone point.
-pub spec fn counts(segments: [Segment], place: Int) -> Bool {
-  0 <= place < segments.size
-    and not is_at_a_line_end(segments[place], segments)
-    and every earlier in 0..place { not is_same_pause(segments[earlier], segments[place]) }
+// The segment at this index has a length, or is the first copy of a lone point.
+pub spec fn counts(segments: [Segment], index: Int) -> Bool {
+  0 <= index < segments.size
+    and not is_strokes_pause(segments[index], segments)
+    and every earlier in 0..index { not is_same_pause(segments[earlier], segments[index]) }
 }
 
 spec fn has_length(segment: Segment) -> Bool {
@@ -79,7 +86,7 @@ spec fn has_length(segment: Segment) -> Bool {
 }
 
 // It's a pause, and one of the segments that have a length ends at its point.
-pub spec fn is_at_a_line_end(pause: Segment, segments: [Segment]) -> Bool {
+pub spec fn is_strokes_pause(pause: Segment, segments: [Segment]) -> Bool {
   not has_length(pause) and any line in segments {
     has_length(line) and (line.start == pause.start or line.end == pause.start)
   }

@@ -5,7 +5,8 @@ part of outline
 // Comparing the standard forms is the same as comparing what the caller gave.
 pub proof fn Outline.forms_compare(self, other: Outline) {
   require all_fit(@given, F64.max_value()), all_fit(other.given, F64.max_value())
-  claim lists_all(@given, other.given) == every segment in other.segments { @segments.has(segment) }
+  claim has_all_that_count(@given, other.given)
+    == every segment in other.segments { @segments.has(segment) }
 
   prove every i in 0..@segments.size {
     every j in 0..other.segments.size {
@@ -20,7 +21,7 @@ pub proof fn Outline.forms_compare(self, other: Outline) {
   other.has_a_form_for_each()  // Likewise.
 
   prove every j in 0..other.segments.size {
-    if lists_all(@given, other.given) { @segments.has(other.segments[j]) }
+    if has_all_that_count(@given, other.given) { @segments.has(other.segments[j]) }
   } by {
     wanted = other.given[other.origins[j].index]
     prove any origin in @origins { is_same(wanted, @given[origin.index]) }
@@ -29,7 +30,7 @@ pub proof fn Outline.forms_compare(self, other: Outline) {
   prove every j in 0..other.segments.size {
     if @segments.has(other.segments[j]) {
       any given in @given {
-        is_same(other.given[other.origins[j].index], given) and not is_at_a_line_end(given, @given)
+        is_same(other.given[other.origins[j].index], given) and not is_strokes_pause(given, @given)
       }
     }
   }
@@ -39,7 +40,7 @@ pub proof fn Outline.forms_compare(self, other: Outline) {
 proof fn Outline.has_a_form_for_each(self) {
   require all_fit(@given, F64.max_value())
   claim every index in 0..@given.size {
-    is_at_a_line_end(@given[index], @given)
+    is_strokes_pause(@given[index], @given)
       or any origin in @origins { @given[origin.index] == @given[index] }
   } by {
     nothing_is_lost(@given, index)
@@ -58,20 +59,24 @@ proof fn same_has_same_form(a: Segment, b: Segment) {
   keys_match_points(a.end, b.end)
 }
 
-// Reversing some segments and then shuffling them leaves the same ones in the standard form.
-pub proof fn form_is_standard(original: [Segment], turned: [Segment], shuffled: [Segment]) {
+// Reversing some segments and then shuffling them doesn't change which ones count.
+pub proof fn rearranging_keeps_what_counts(
+  original: [Segment],
+  turned: [Segment],
+  shuffled: [Segment],
+) {
   require differ_in_direction(original, turned), is_permutation(turned, shuffled)
 
-  claim have_same_copies(original, shuffled)
+  claim same_segments_count(original, shuffled)
 
   prove identical(original.map(key_of), turned.map(key_of))
 
   permutation_map(turned, shuffled, key_of)
-  prove every key: SegmentKey { copies(original, key) == copies(shuffled, key) }
+  prove every key: SegmentKey { times_counted(original, key) == times_counted(shuffled, key) }
 }
 
-pub proof fn copies_settle_the_form(one: [Segment], other: [Segment]) {
-  require have_same_copies(one, other)
+pub proof fn what_counts_settles_the_form(one: [Segment], other: [Segment]) {
+  require same_segments_count(one, other)
   claim identical(Outline(one).segments, Outline(other).segments)
 
   a = sorted_entries(one).map(entry => entry.key)

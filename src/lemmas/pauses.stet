@@ -4,55 +4,59 @@ part of pauses
 
 // One of the segments before `end` is a pause at this point.
 spec fn rests_at(segments: [Segment], end: Int, point: PointKey) -> Bool {
-  any place in 0..min(end, segments.size) {
-    point_key(segments[place].start) == point and point_key(segments[place].end) == point
+  any index in 0..min(end, segments.size) {
+    point_key(segments[index].start) == point and point_key(segments[index].end) == point
   }
 }
 
 // One of the segments before `end` has a length, and ends at this point.
 spec fn ends_at(segments: [Segment], end: Int, point: PointKey) -> Bool {
-  any place in 0..min(end, segments.size) {
-    (point_key(segments[place].start) == point) != (point_key(segments[place].end) == point)
+  any index in 0..min(end, segments.size) {
+    (point_key(segments[index].start) == point) != (point_key(segments[index].end) == point)
   }
 }
 
-spec fn is_lone(segments: [Segment], point: PointKey) -> Bool {
+spec fn is_lone_point(segments: [Segment], point: PointKey) -> Bool {
   rests_at(segments, segments.size, point) and not ends_at(segments, segments.size, point)
 }
 
-spec fn is_kept(segments: [Segment], place: Int) -> Bool {
-  if not 0 <= place < segments.size { return false }
-  point = point_key(segments[place].start)
-  point != point_key(segments[place].end)
-    or (is_lone(segments, point) and not rests_at(segments, place, point))
+// `counts`, as the code decides it.
+spec fn counts_by_keys(segments: [Segment], index: Int) -> Bool {
+  if not 0 <= index < segments.size { return false }
+  point = point_key(segments[index].start)
+  point != point_key(segments[index].end)
+    or (is_lone_point(segments, point) and not rests_at(segments, index, point))
 }
 
-pub spec fn keys_at(segments: [Segment], places: [Int]) -> [SegmentKey] {
-  places.map(place => if 0 <= place < segments.size {
-    key_of(segments[place])
+pub spec fn keys_at(segments: [Segment], indexes: [Int]) -> [SegmentKey] {
+  indexes.map(index => if 0 <= index < segments.size {
+    key_of(segments[index])
   } else {
     ((0, 0), (0, 0))
   })
 }
 
 // How many of the segments that count have this key.
-pub spec fn copies(segments: [Segment], key: SegmentKey) -> Int {
-  copies_before(segments, segments.size, key)
+pub spec fn times_counted(segments: [Segment], key: SegmentKey) -> Int {
+  times_counted_before(segments, segments.size, key)
 }
 
-pub spec fn have_same_copies(a: [Segment], b: [Segment]) -> Bool {
-  every key: SegmentKey { copies(a, key) == copies(b, key) }
+// Each segment counts as many times in one list as in the other, whatever its index and direction.
+pub spec fn same_segments_count(a: [Segment], b: [Segment]) -> Bool {
+  every key: SegmentKey { times_counted(a, key) == times_counted(b, key) }
 }
 
-spec fn copies_before(segments: [Segment], end: Int, key: SegmentKey) -> Int {
+spec fn times_counted_before(segments: [Segment], end: Int, key: SegmentKey) -> Int {
   if not 0 <= end <= segments.size { return 0 }
   if key.0 != key.1 { return segments[..end].map(key_of).count_of(key) }
-  Int(is_lone(segments, key.0) and rests_at(segments, end, key.0))
+  Int(is_lone_point(segments, key.0) and rests_at(segments, end, key.0))
 }
 
 proof fn keys_tell_what_counts(segments: [Segment]) {
   require all_fit(segments, F64.max_value())
-  claim every place in 0..segments.size { is_kept(segments, place) == counts(segments, place) }
+  claim every index in 0..segments.size {
+    counts_by_keys(segments, index) == counts(segments, index)
+  }
 
   // Comparing keys is the same as comparing points.
   prove every a in segments {
@@ -67,36 +71,36 @@ proof fn keys_tell_what_counts(segments: [Segment]) {
 }
 
 // No point of an outline is lost: what doesn't count is a stroke's pause, or a copy of what does.
-pub proof fn nothing_is_lost(segments: [Segment], place: Int) {
-  require all_fit(segments, F64.max_value()), 0 <= place < segments.size
-  claim is_at_a_line_end(segments[place], segments) or any first in 0..=place {
-    counts(segments, first) and segments[first] == segments[place]
+pub proof fn nothing_is_lost(segments: [Segment], index: Int) {
+  require all_fit(segments, F64.max_value()), 0 <= index < segments.size
+  claim is_strokes_pause(segments[index], segments) or any first in 0..=index {
+    counts(segments, first) and segments[first] == segments[index]
   }
 
-  decreases place
+  decreases index
 
-  if segments[..place].find_where(earlier => is_same_pause(earlier, segments[place]))
+  if segments[..index].find_where(earlier => is_same_pause(earlier, segments[index]))
       is some(first) {
     nothing_is_lost(segments, first)
   }
 }
 
-// If the first segment doesn't count, the line that ends at it does.
+// If the first segment doesn't count, it's a stroke's pause, and a segment of that stroke does.
 pub proof fn something_counts(segments: [Segment]) {
   claim if segments.size > 0 {
-    any place in 0..segments.size { counts(segments, place) }
+    any index in 0..segments.size { counts(segments, index) }
   }
 }
 
 // What counts doesn't depend on where the pen rests, or for how long.
-pub proof fn copies_ignore_pauses(a: [Segment], b: [Segment]) {
+pub proof fn resting_keeps_what_counts(a: [Segment], b: [Segment]) {
   require all_fit(a, F64.max_value()), all_fit(b, F64.max_value()), differ_in_pauses(a, b)
-  claim have_same_copies(a, b)
+  claim same_segments_count(a, b)
 
-  prove every key: SegmentKey { copies(a, key) == copies(b, key) } by {
+  prove every key: SegmentKey { times_counted(a, key) == times_counted(b, key) } by {
     if key.0 != key.1 {
-      only_lines_count(a, key)
-      only_lines_count(b, key)  // Likewise.
+      pauses_have_other_keys(a, key)
+      pauses_have_other_keys(b, key)  // Likewise.
     } else {
       line_ends_carry_over(a, b, key.0)
       line_ends_carry_over(b, a, key.0)  // Likewise.
@@ -106,14 +110,14 @@ pub proof fn copies_ignore_pauses(a: [Segment], b: [Segment]) {
   }
 }
 
-proof fn only_lines_count(segments: [Segment], key: SegmentKey) {
+proof fn pauses_have_other_keys(segments: [Segment], key: SegmentKey) {
   require all_fit(segments, F64.max_value()), key.0 != key.1
   claim segments.map(key_of).count_of(key) == segments.filter(has_length).map(key_of).count_of(key)
 
   decreases segments.size
 
   if segments.last() is some(last) {
-    only_lines_count(segments[..segments.size - 1], key)
+    pauses_have_other_keys(segments[..segments.size - 1], key)
     keys_match_points(last.start, last.end)
   }
 }
