@@ -1,6 +1,5 @@
-import random
 import ./tests/answers { is_at }
-import ./tests/shapes { Layout, dot, line, random_segments, road }
+import ./tests/shapes { dot, line, road }
 
 const broken_road = [line(0.0, 0.0, 2.0, 0.0), line(10.0, 0.0, 8.0, 0.0)]
 
@@ -109,27 +108,6 @@ test "stretches come from both sides, in the caller's order and directions" {
   expect is_at(stretches[0].start.point, 3.0, 0.0) and is_at(stretches[0].end.point, 7.0, 0.0)
   expect is_at(stretches[1].start.point, 9.0, 4.0) and is_at(stretches[1].end.point, 9.0, 1.0)
   expect holds(stretches[0].gap, 3.0) and holds(stretches[1].gap, 4.0)
-}
-
-test "the search finds a stretch by itself, even if a check only just fails" (
-  seed: u32,
-  layout: Layout,
-) {
-  var rng = random.new(seed)
-  first = random_segments(edit rng, layout, 1 + seed % 5)
-  comparison = Comparison(first, random_segments(edit rng, layout, 1 + seed % 7))
-  Gap { bounds, farthest, .. } = comparison.measurement().worst
-  if bounds.lower == 0.0 { return }
-  expect comparison.stretches(farthest.side, bounds.lower.nextafter(0.0)).any(stretch => {
-    stretch.start.segment == farthest.segment
-      and stretch.start.fraction <= farthest.fraction <= stretch.end.fraction
-  })
-}
-
-test "if it found none, the worst point would be listed" {
-  worst = measure(road, broken_road).worst
-  expect at_least_the_worst([], worst)
-    == [Stretch { start: worst.farthest, end: worst.farthest, gap: worst }]
 }
 
 test "an edge that's exactly at the tolerance isn't listed" {

@@ -1,8 +1,10 @@
 // Laws about more than one call. This file is only here for its proofs.
 
-import ./hausdorff { Segment, are_alike, check, measure, what_counts_settles_the_measurement }
+import ./hausdorff { Segment, check, measure }
+import ./src/comparison { what_counts_settles_the_measurement }
 import ./src/outline { differ_in_direction, rearranging_keeps_what_counts }
-import ./src/pauses { resting_keeps_what_counts, differ_in_pauses }
+import ./src/pauses { differ_in_pauses, resting_keeps_what_counts }
+import ./src/promises { are_alike }
 
 // An outline as it was given, then with any of its segments reversed, and then in any order.
 pub data Rearrangement { original: List<Segment>, turned: List<Segment>, shuffled: List<Segment> }
@@ -25,11 +27,7 @@ pub proof fn check_ignores_order_and_direction(
     }
   }
 
-  rearranging_keeps_what_counts(first.original, first.turned, first.shuffled)
-  rearranging_keeps_what_counts(second.original, second.turned, second.shuffled)  // Likewise.
-  what_counts_settles_the_measurement(
-    first.original, second.original, first.shuffled, second.shuffled,
-  )
+  measure_ignores_order_and_direction(first, second)
 }
 
 // Nor does it change what's measured.

@@ -3,15 +3,13 @@
 // the segments were listed can't change even the last bit of a result.
 
 import math { exact_sum }
-import ../hausdorff {
-  Departure, Extent, Report, Stretch, Survey, Totals, are_disjoint, is_ranked, lists_each_once,
-  sums_up,
-}
+import ../hausdorff { Departure, Extent, Report, Stretch, Survey, Totals }
 import ./bounds { is_above }
 import ./chains { chain_labels }
 import ./geometry { Segment, all_fit, ends_fit }
 import ./keys { is_reversed, standard_form }
 import ./outline { Outline, is_same }
+import ./promises { are_disjoint, is_ranked, lists_each_once, sums_up }
 import ./scale { Scale }
 import ./scene { Side }
 
