@@ -25,7 +25,6 @@ import ./src/promises {
 }
 import ./src/scale { Scale }
 import ./src/scene
-import ./src/summary { summarize }
 
 // `Point { x, y }`, which is std's `vectors.Vec2<F64>`.
 pub type Point = geometry.Point
@@ -220,9 +219,8 @@ pub fn survey(first: [Segment], second: [Segment], tolerance: F64, joining_dista
 
   if not is_distance(tolerance) { fail :bad_tolerance }
   if not is_distance(joining_distance) { fail :bad_joining_distance }
-
-  // allow(slow-guard): one more pass over the segments and stretches is nothing beside the check.
-  summarize(check(first, second, tolerance), first, second, joining_distance)
+  comparison = Comparison(first, second)
+  comparison.survey(tolerance, joining_distance)
 }
 
 fn is_distance(number: F64) -> Bool { number >= 0.0 }

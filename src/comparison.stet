@@ -3,7 +3,7 @@
 
 part lemmas/comparison
 
-import ../hausdorff { Gap, InvalidInput, Measurement, Report, Spot, Stretch, measure }
+import ../hausdorff { Gap, InvalidInput, Measurement, Report, Spot, Stretch, Survey, measure }
 import ./bounds { is_above }
 import ./geometry { Segment, all_fit, nearest_fraction }
 import ./outline { Outline, has_all_that_count, what_counts_settles_the_form }
@@ -11,6 +11,7 @@ import ./pauses { same_segments_count }
 import ./probe { Sample, Span, fraction_of, fractions_keep_order }
 import ./promises { are_alike, has_witnesses, is_on_a_counted_segment, names_its_segment }
 import ./scene { Scene, Side, is_scaled_from }
+import ./summary { summarize }
 
 // A scene, and what's needed to report on it in the caller's terms.
 pub type Comparison { first: Outline, second: Outline, scene: Scene }
@@ -64,6 +65,16 @@ pub fn Comparison.report(self, tolerance: F64) -> Report {
 
   stretches = @stretches(:first, tolerance) + @stretches(:second, tolerance)
   Report { verdict, measurement, stretches: at_least_the_worst(stretches, measurement.worst) }
+}
+
+pub fn Comparison.survey(take self, tolerance: F64, joining_distance: F64) -> Survey {
+  require tolerance >= 0.0
+
+  report = @report(tolerance)
+  Comparison { first, second, scene } = take self
+  scale = scene.scale
+  _ = take scene  // Its trees are large, and joining the stretches builds more.
+  summarize(report, first, second, scale, joining_distance)
 }
 
 // The margin in the bounds should always leave room to find a stretch, but that rests on error

@@ -33,9 +33,7 @@ pub fn segment_of(key: SegmentKey) -> Segment {
   Segment { start: point_of(key.0), end: point_of(key.1) }
 }
 
-pub fn standard_form(segment: Segment) -> Segment { segment_of(key_of(segment)) }
-
-// The standard order.
+// The standard order, which is that of the keys themselves.
 pub fn comes_before(a: SegmentKey, b: SegmentKey) -> Bool { a < b }
 
 // The key of the segment's ends in the order that it has them, which may not be the standard one.

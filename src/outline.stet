@@ -19,7 +19,7 @@ pub data Origin { index: Int, is_reversed: Bool }
 
 // `given` is the caller's list, and `origins` has an entry for each of the `segments`.
 pub type Outline {
-  pub readonly given: ProofOnly<List<Segment>>,
+  pub readonly given: [Segment],
   pub readonly segments: List<Segment>,
   pub readonly origins: List<Origin>,
 }
@@ -58,7 +58,7 @@ pub fn Outline.new(segments: [Segment]) -> Outline {
   }
 
   Outline {
-    given: proof_only(segments),
+    given: segments,
     segments: entries.map(entry => segment_of(entry.key)),
     origins: entries.map(entry => entry.origin),
   }

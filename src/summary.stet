@@ -7,43 +7,63 @@ import ../hausdorff { Departure, Extent, Report, Stretch, Survey, Totals }
 import ./bounds { is_above }
 import ./chains { chain_labels }
 import ./geometry { Segment, all_fit, ends_fit }
-import ./keys { is_reversed, standard_form }
+import ./keys { SegmentKey, is_reversed, key_of, segment_of }
 import ./outline { Outline, is_same }
 import ./promises { are_disjoint, is_ranked, lists_each_once, sums_up }
 import ./scale { Scale }
 import ./scene { Side }
 
-// The report is the one that a check of these outlines gave.
-pub fn summarize(
+// The report is the one that a check of these outlines gave, and the scale is the one that it used.
+internal fn summarize(
   take report: Report,
-  first: [Segment],
-  second: [Segment],
+  first: Outline,
+  second: Outline,
+  scale: Scale,
   joining_distance: F64,
 ) -> Survey {
-  require first.all(segment => segment.start.is_finite() and segment.end.is_finite())
-  require second.all(segment => segment.start.is_finite() and segment.end.is_finite())
-  require report.stretches.all(stretch => {
-    is_on(stretch, if stretch.start.side is :first { first.size } else { second.size })
-  })
-
+  proved require are_on(report.stretches, :first, first, scale)
+  proved require are_on(report.stretches, :second, second, scale)
   claim identical(result.report, report)
   claim lists_each_once(result.departures, report.stretches.size)
   claim every departure in result.departures { sums_up(departure, report.stretches) }
   claim is_ranked(result.departures)
   claim result.first.stray <= result.first.whole and result.second.stray <= result.second.whole
 
-  scale = Scale(first, second)
-  on_first = pieces_of(:first, first, report.stretches)
-  on_second = pieces_of(:second, second, report.stretches)
-  from_first = departures_of(on_first, report.stretches, scale, joining_distance)
-  from_second = departures_of(on_second, report.stretches, scale, joining_distance)
+  (from_first, first_totals) =
+    summarize_side(:first, first, report.stretches, scale, joining_distance)
+  (from_second, second_totals) =
+    summarize_side(:second, second, report.stretches, scale, joining_distance)
   proof sides_list_each_once(from_first, from_second, report.stretches)
   Survey {
     departures: ranked(from_first + from_second),
-    first: totals_of(first, on_first, scale),
-    second: totals_of(second, on_second, scale),
+    first: first_totals,
+    second: second_totals,
     report,
   }
+}
+
+fn summarize_side(
+  side: Side,
+  outline: Outline,
+  stretches: [Stretch],
+  scale: Scale,
+  joining_distance: F64,
+) -> (List<Departure>, Totals) {
+  proved require are_on(stretches, side, outline, scale)
+  claim every departure in result.0 {
+    sums_up(departure, stretches) and not departure.length.is_nan() and departure.side == side
+  }
+
+  claim every index, stretch in stretches {
+    stretch.start.side != side or any departure in result.0 { departure.stretches.has(index) }
+  }
+
+  claim are_disjoint(result.0) and result.1.stray <= result.1.whole
+
+  portions = portions_of(side, outline.given, stretches)
+  shares = shares_of(portions, scale)
+  departures = departures_of(portions, shares, stretches, scale, joining_distance)
+  (departures, totals_of(outline, shares, scale))
 }
 
 // The sort is stable, so departures that tie stay in the standard order.
@@ -63,47 +83,40 @@ fn comes_before(a: Departure, b: Departure) -> Bool {
     < (a.gap.bounds.upper, b.side is :second, a.length)
 }
 
-// Whether the stretch is part of a segment, in an outline that has this many.
-fn is_on(stretch: Stretch, segments: Size) -> Bool {
-  0 <= stretch.start.segment < segments
-    and 0.0 <= stretch.start.fraction <= stretch.end.fraction <= 1.0
-}
+// The stretch with this index in the report, as fractions of its segment's standard form. The key
+// is that of the segment as it was given, since scaling could make different ones look like copies.
+data Portion { stretch: Int, key: SegmentKey, from: F64, to: F64 }
 
-// The stretch with this index in the report, as fractions of its segment's standard form. That
-// isn't scaled, since underflow could make different segments look like copies.
-data Piece { stretch: Int, segment: Segment, from: F64, to: F64 }
+fn Portion.segment(self) -> Segment { segment_of(@key) }
 
-// One side's stretches. Those on copies of one segment are together, in order along it.
-fn pieces_of(side: Side, segments: [Segment], stretches: [Stretch]) -> List<Piece> {
+// One side's stretches, with their segments in the standard order. Those on copies of one segment
+// are together, in order along it.
+fn portions_of(side: Side, segments: [Segment], stretches: [Stretch]) -> List<Portion> {
   proved require all_fit(segments, F64.max_value())
   proved require every stretch in stretches {
     stretch.start.side != side or is_on(stretch, segments.size)
   }
 
-  claim every piece in result {
-    0 <= piece.stretch < stretches.size and piece.is_part_of(segments)
+  claim every portion in result {
+    0 <= portion.stretch < stretches.size and portion.is_part_of(segments)
   }
 
-  claim every piece in result { stretches[piece.stretch].start.side == side }
-  claim result.all_distinct(piece => piece.stretch)
+  claim every portion in result { stretches[portion.stretch].start.side == side }
+  claim result.all_distinct(portion => portion.stretch)
   claim every index, stretch in stretches {
-    stretch.start.side != side or any piece in result { piece.stretch == index }
+    stretch.start.side != side or any portion in result { portion.stretch == index }
   }
 
-  var pieces = List<Piece>()
+  var portions = List<Portion>()
   for index, stretch in stretches {
-    if stretch.start.side == side { pieces.push(Piece(index, stretch, segments)) }
+    if stretch.start.side == side { portions.push(Portion(index, stretch, segments)) }
   }
 
-  pieces.sort_by(piece => {
-    Segment { start, end } = piece.segment
-    (start.x, start.y, end.x, end.y, piece.from, piece.to)
-  })
-
-  pieces
+  portions.sort_by(portion => (portion.key, portion.from, portion.to))
+  portions
 }
 
-fn Piece.new(index: Int, stretch: Stretch, segments: [Segment]) -> Piece {
+fn Portion.new(index: Int, stretch: Stretch, segments: [Segment]) -> Portion {
   proved require all_fit(segments, F64.max_value()), is_on(stretch, segments.size)
   claim result.stretch == index and result.is_part_of(segments)
 
@@ -112,45 +125,47 @@ fn Piece.new(index: Int, stretch: Stretch, segments: [Segment]) -> Piece {
 
   // Fractions are whole steps of 2^-53, so these differences are exact.
   (from, to) = if is_reversed(given) { (1.0 - end, 1.0 - start) } else { (start, end) }
-  Piece { stretch: index, segment: standard_form(given), from, to }
+  Portion { stretch: index, key: key_of(given), from, to }
 }
 
-// The piece as a scaled segment of its own.
-fn Piece.path(self, scale: Scale) -> Segment {
+// The portion as a scaled segment of its own.
+fn Portion.path(self, scale: Scale) -> Segment {
   proved require @fits(scale)
   claim ends_fit(result, 1.0)
 
-  segment = scale.apply(@segment)
+  segment = scale.apply(@segment())
   proof segment.point_fits(@from)
   proof segment.point_fits(@to)  // Likewise for the other end.
   Segment { start: segment.point_at(@from), end: segment.point_at(@to) }
 }
 
 fn departures_of(
-  pieces: [Piece],
+  portions: [Portion],
+  shares: [F64],
   stretches: [Stretch],
   scale: Scale,
   joining_distance: F64,
 ) -> List<Departure> {
-  proved require are_from_one_side(pieces, stretches), every piece in pieces { piece.fits(scale) }
+  proved require are_from_one_side(portions, stretches),
+    every portion in portions { portion.fits(scale) }
+  proved require shares.size == portions.size
   claim every departure in result {
     sums_up(departure, stretches)
       and not departure.length.is_nan()
-      and departure.side == stretches[pieces[0].stretch].start.side
+      and departure.side == stretches[portions[0].stretch].start.side
   }
 
-  claim every piece in pieces {
-    any departure in result { departure.stretches.has(piece.stretch) }
+  claim every portion in portions {
+    any departure in result { departure.stretches.has(portion.stretch) }
   }
 
   claim are_disjoint(result)
 
-  paths = pieces.map(piece => piece.path(scale))
+  paths = portions.map(portion => portion.path(scale))
   chains = group_by_label(chain_labels(paths, scale.apply_to_length(joining_distance)))
-  shares = shares_of(pieces, scale)
   chains.map(chain => {
     length = scale.restore_sum(exact_sum(chain.map(at => shares[at])))
-    departure_of(chain, pieces, stretches, length)
+    departure_of(chain, portions, stretches, length)
   })
 }
 
@@ -170,17 +185,17 @@ fn group_by_label(labels: [Int]) -> List<List<Int>> {
   List.filled_by(labels.size, at => at).group_by(at => labels[at]).values()
 }
 
-// The chain's pieces are in the standard order, which decides between gaps that tie.
-fn departure_of(chain: [Int], pieces: [Piece], stretches: [Stretch], length: F64) -> Departure {
-  proved require are_from_one_side(pieces, stretches), is_selection(chain, pieces.size)
+// The chain's portions are in the standard order, which decides between gaps that tie.
+fn departure_of(chain: [Int], portions: [Portion], stretches: [Stretch], length: F64) -> Departure {
+  proved require are_from_one_side(portions, stretches), is_selection(chain, portions.size)
   claim sums_up(result, stretches) and identical(result.length, length)
-  claim result.side == stretches[pieces[0].stretch].start.side
-  claim every at in chain { result.stretches.has(pieces[at].stretch) }
+  claim result.side == stretches[portions[0].stretch].start.side
+  claim every at in chain { result.stretches.has(portions[at].stretch) }
   claim every index in result.stretches {
-    any at in chain { pieces[at].stretch == index }
+    any at in chain { portions[at].stretch == index }
   }
 
-  indexes = chain.map(at => pieces[at].stretch)
+  indexes = chain.map(at => portions[at].stretch)
   Stretch { start, gap, .. } = stretches[indexes[0]]
   var worst = gap, box = Extent { low: start.point, high: start.point }
   for index in indexes {
@@ -193,45 +208,60 @@ fn departure_of(chain: [Int], pieces: [Piece], stretches: [Stretch], length: F64
   Departure { side: start.side, stretches: indexes.sorted(), gap: worst, length, box }
 }
 
-// Each piece's scaled length, less what the pieces before it have of the same segment. Rounding can
-// give a segment's copies different stretches, so it wouldn't do to count just one copy's.
-fn shares_of(pieces: [Piece], scale: Scale) -> List<F64> {
-  claim result.size == pieces.size
+// Each portion's scaled length, less what the portions before it have of the same segment. Rounding
+// can give a segment's copies different stretches, so it wouldn't do to count just one copy's.
+fn shares_of(portions: [Portion], scale: Scale) -> List<F64> {
+  claim result.size == portions.size
 
   var shares = List<F64>(), counted_to = 0.0
-  for at, piece in pieces {
-    if at > 0 and piece.segment != pieces[at - 1].segment { counted_to = 0.0 }
-    from = max(piece.from, counted_to)
-    counted_to = max(piece.to, counted_to)
-    shares.push((counted_to - from) * scale.apply(piece.segment).length())
+  for at, portion in portions {
+    if at > 0 and portion.key != portions[at - 1].key { counted_to = 0.0 }
+    from = max(portion.from, counted_to)
+    counted_to = max(portion.to, counted_to)
+    shares.push((counted_to - from) * scale.apply(portion.segment()).length())
   }
 
   shares
 }
 
-fn totals_of(segments: [Segment], pieces: [Piece], scale: Scale) -> Totals {
-  var distinct = copy Outline(segments).segments
+fn totals_of(outline: Outline, shares: [F64], scale: Scale) -> Totals {
+  var distinct = copy outline.segments
   distinct.dedup()
   whole = scale.restore_sum(exact_sum(distinct.map(segment => scale.apply(segment).length())))
 
   // Each share is rounded, so a segment's shares can add up to a little more than its length.
-  Totals { whole, stray: min(scale.restore_sum(exact_sum(shares_of(pieces, scale))), whole) }
+  Totals { whole, stray: min(scale.restore_sum(exact_sum(shares)), whole) }
 }
 
-spec fn Piece.is_part_of(self, segments: [Segment]) -> Bool {
-  0.0 <= @from <= 1.0 and 0.0 <= @to <= 1.0 and any given in segments { is_same(@segment, given) }
+// Whether the stretch is part of a segment, in an outline that has this many.
+spec fn is_on(stretch: Stretch, segments: Size) -> Bool {
+  0 <= stretch.start.segment < segments
+    and 0.0 <= stretch.start.fraction <= stretch.end.fraction <= 1.0
 }
 
-spec fn Piece.fits(self, scale: Scale) -> Bool {
-  0.0 <= @from <= 1.0 and 0.0 <= @to <= 1.0 and ends_fit(scale.apply(@segment), 1.0)
+// This side's stretches are on the outline, and the scale suits it.
+spec fn are_on(stretches: [Stretch], side: Side, outline: Outline, scale: Scale) -> Bool {
+  all_fit(outline.given, F64.max_value())
+    and (every segment in outline.given { ends_fit(scale.apply(segment), 1.0) })
+    and every stretch in stretches {
+      stretch.start.side != side or is_on(stretch, outline.given.size)
+    }
 }
 
-// Each piece is a different stretch, and they're all on the same outline.
-spec fn are_from_one_side(pieces: [Piece], stretches: [Stretch]) -> Bool {
-  (every piece in pieces { 0 <= piece.stretch < stretches.size })
-    and pieces.all_distinct(piece => piece.stretch)
-    and every piece in pieces {
-      stretches[piece.stretch].start.side == stretches[pieces[0].stretch].start.side
+spec fn Portion.is_part_of(self, segments: [Segment]) -> Bool {
+  0.0 <= @from <= 1.0 and 0.0 <= @to <= 1.0 and any given in segments { is_same(@segment(), given) }
+}
+
+spec fn Portion.fits(self, scale: Scale) -> Bool {
+  0.0 <= @from <= 1.0 and 0.0 <= @to <= 1.0 and ends_fit(scale.apply(@segment()), 1.0)
+}
+
+// Each portion is a different stretch, and they're all on the same outline.
+spec fn are_from_one_side(portions: [Portion], stretches: [Stretch]) -> Bool {
+  (every portion in portions { 0 <= portion.stretch < stretches.size })
+    and portions.all_distinct(portion => portion.stretch)
+    and every portion in portions {
+      stretches[portion.stretch].start.side == stretches[portions[0].stretch].start.side
     }
 }
 
