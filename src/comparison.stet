@@ -11,7 +11,7 @@ import ./pauses { same_segments_count }
 import ./probe { Sample, Span, fraction_of, fractions_keep_order }
 import ./promises { are_alike, has_witnesses, is_on_a_counted_segment, names_its_segment }
 import ./scene { Scene, Side, is_scaled_from }
-import ./summary { summarize }
+import ./summary { Source, summarize }
 
 // A scene, and what's needed to report on it in the caller's terms.
 pub type Comparison { first: Outline, second: Outline, scene: Scene }
@@ -71,10 +71,12 @@ pub fn Comparison.survey(take self, tolerance: F64, joining_distance: F64) -> Su
   require tolerance >= 0.0
 
   report = @report(tolerance)
+
+  // Joining needs more memory than the check did, so the trees and the outlines are freed first.
   Comparison { first, second, scene } = take self
   scale = scene.scale
-  _ = take scene  // Its trees are large, and joining the stretches builds more.
-  summarize(report, first, second, scale, joining_distance)
+  _ = take scene
+  summarize(report, Source(first, scale), Source(second, scale), scale, joining_distance)
 }
 
 // The margin in the bounds should always leave room to find a stretch, but that rests on error

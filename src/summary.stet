@@ -13,11 +13,23 @@ import ./promises { are_disjoint, is_ranked, lists_each_once, sums_up }
 import ./scale { Scale }
 import ./scene { Side }
 
+// All that a summary needs of an outline: the caller's list, and its whole length.
+pub data Source { segments: [Segment], whole: F64 }
+
+pub fn Source.new(take outline: Outline, scale: Scale) -> Source {
+  claim identical(result.segments, old outline.given) and not result.whole.is_nan()
+
+  var distinct = copy outline.segments
+  distinct.dedup()
+  whole = scale.restore_sum(exact_sum(distinct.map(segment => scale.apply(segment).length())))
+  Source { segments: outline.given, whole }
+}
+
 // The report is the one that a check of these outlines gave, and the scale is the one that it used.
 internal fn summarize(
   take report: Report,
-  first: Outline,
-  second: Outline,
+  first: Source,
+  second: Source,
   scale: Scale,
   joining_distance: F64,
 ) -> Survey {
@@ -44,12 +56,12 @@ internal fn summarize(
 
 fn summarize_side(
   side: Side,
-  outline: Outline,
+  source: Source,
   stretches: [Stretch],
   scale: Scale,
   joining_distance: F64,
 ) -> (List<Departure>, Totals) {
-  proved require are_on(stretches, side, outline, scale)
+  proved require are_on(stretches, side, source, scale)
   claim every departure in result.0 {
     sums_up(departure, stretches) and not departure.length.is_nan() and departure.side == side
   }
@@ -60,10 +72,13 @@ fn summarize_side(
 
   claim are_disjoint(result.0) and result.1.stray <= result.1.whole
 
-  portions = portions_of(side, outline.given, stretches)
+  portions = portions_of(side, source.segments, stretches)
   shares = shares_of(portions, scale)
   departures = departures_of(portions, shares, stretches, scale, joining_distance)
-  (departures, totals_of(outline, shares, scale))
+
+  // Each share is rounded, so a segment's shares can add up to a little more than its length.
+  stray = min(scale.restore_sum(exact_sum(shares)), source.whole)
+  (departures, Totals { whole: source.whole, stray })
 }
 
 // The sort is stable, so departures that tie stay in the standard order.
@@ -224,15 +239,6 @@ fn shares_of(portions: [Portion], scale: Scale) -> List<F64> {
   shares
 }
 
-fn totals_of(outline: Outline, shares: [F64], scale: Scale) -> Totals {
-  var distinct = copy outline.segments
-  distinct.dedup()
-  whole = scale.restore_sum(exact_sum(distinct.map(segment => scale.apply(segment).length())))
-
-  // Each share is rounded, so a segment's shares can add up to a little more than its length.
-  Totals { whole, stray: min(scale.restore_sum(exact_sum(shares)), whole) }
-}
-
 // Whether the stretch is part of a segment, in an outline that has this many.
 spec fn is_on(stretch: Stretch, segments: Size) -> Bool {
   0 <= stretch.start.segment < segments
@@ -240,11 +246,11 @@ spec fn is_on(stretch: Stretch, segments: Size) -> Bool {
 }
 
 // This side's stretches are on the outline, and the scale suits it.
-spec fn are_on(stretches: [Stretch], side: Side, outline: Outline, scale: Scale) -> Bool {
-  all_fit(outline.given, F64.max_value())
-    and (every segment in outline.given { ends_fit(scale.apply(segment), 1.0) })
+spec fn are_on(stretches: [Stretch], side: Side, source: Source, scale: Scale) -> Bool {
+  all_fit(source.segments, F64.max_value())
+    and (every segment in source.segments { ends_fit(scale.apply(segment), 1.0) })
     and every stretch in stretches {
-      stretch.start.side != side or is_on(stretch, outline.given.size)
+      stretch.start.side != side or is_on(stretch, source.segments.size)
     }
 }
 
