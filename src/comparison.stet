@@ -6,12 +6,18 @@ part lemmas/comparison
 import ../hausdorff { Gap, InvalidInput, Measurement, Report, Spot, Stretch, Survey, measure }
 import ./bounds { is_above }
 import ./geometry { Segment, all_fit, nearest_fraction }
+import ./keys { key_of }
 import ./outline { Outline, has_all_that_count, what_counts_settles_the_form }
-import ./pauses { same_segments_count }
+import ./pauses { counts, same_segments_count }
 import ./probe { Sample, Span, fraction_of, fractions_keep_order }
-import ./promises { are_alike, has_witnesses, is_on_a_counted_segment, names_its_segment }
+import ./promises {
+  are_alike, has_witnesses, is_on_a_counted_segment, is_ranked, lists_each_once, names_its_segment,
+  sums_up,
+}
+import ./scale { Scale }
 import ./scene { Scene, Side, is_scaled_from }
-import ./summary { Source, summarize }
+import ./summary { Source, is_suited, summarize }
+import ./tree { Tree }
 
 // A scene, and what's needed to report on it in the caller's terms.
 pub type Comparison { first: Outline, second: Outline, scene: Scene }
@@ -58,6 +64,9 @@ pub fn Comparison.measurement(self) -> Measurement {
 
 pub fn Comparison.report(self, tolerance: F64) -> Report {
   require tolerance >= 0.0
+  claim every stretch in result.stretches {
+    names_its_segment(stretch, @first.given, @second.given, @scene.scale)
+  }
 
   measurement = @measurement()
   verdict = measurement.worst.bounds.verdict(tolerance)
@@ -69,8 +78,15 @@ pub fn Comparison.report(self, tolerance: F64) -> Report {
 
 pub fn Comparison.survey(take self, tolerance: F64, joining_distance: F64) -> Survey {
   require tolerance >= 0.0
+  claim identical(result.report, (old self).report(tolerance))
+  claim lists_each_once(result.departures, result.report.stretches.size)
+  claim every departure in result.departures { sums_up(departure, result.report.stretches) }
+  claim is_ranked(result.departures)
+  claim result.first.stray <= result.first.whole and result.second.stray <= result.second.whole
 
   report = @report(tolerance)
+  proof scale_suits_what_counts(@first, @scene.first, @scene.scale)
+  proof scale_suits_what_counts(@second, @scene.second, @scene.scale)  // Likewise.
 
   // Joining needs more memory than the check did, so the trees and the outlines are freed first.
   Comparison { first, second, scene } = take self

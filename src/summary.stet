@@ -6,9 +6,9 @@ import math { exact_sum }
 import ../hausdorff { Departure, Extent, Report, Stretch, Survey, Totals }
 import ./bounds { is_above }
 import ./chains { chain_labels }
-import ./geometry { Segment, all_fit, ends_fit }
+import ./geometry { Segment, ends_fit }
 import ./keys { SegmentKey, is_reversed, key_of, segment_of }
-import ./outline { Outline, is_same }
+import ./outline { Outline }
 import ./promises { are_disjoint, is_ranked, lists_each_once, sums_up }
 import ./scale { Scale }
 import ./scene { Side }
@@ -107,13 +107,13 @@ fn Portion.segment(self) -> Segment { segment_of(@key) }
 // One side's stretches, with their segments in the standard order. Those on copies of one segment
 // are together, in order along it.
 fn portions_of(side: Side, segments: [Segment], stretches: [Stretch]) -> List<Portion> {
-  proved require all_fit(segments, F64.max_value())
   proved require every stretch in stretches {
     stretch.start.side != side or is_on(stretch, segments.size)
   }
 
   claim every portion in result {
-    0 <= portion.stretch < stretches.size and portion.is_part_of(segments)
+    0 <= portion.stretch < stretches.size
+      and portion.stands_for(stretches[portion.stretch], segments)
   }
 
   claim every portion in result { stretches[portion.stretch].start.side == side }
@@ -132,8 +132,8 @@ fn portions_of(side: Side, segments: [Segment], stretches: [Stretch]) -> List<Po
 }
 
 fn Portion.new(index: Int, stretch: Stretch, segments: [Segment]) -> Portion {
-  proved require all_fit(segments, F64.max_value()), is_on(stretch, segments.size)
-  claim result.stretch == index and result.is_part_of(segments)
+  proved require is_on(stretch, segments.size)
+  claim result.stretch == index and result.stands_for(stretch, segments)
 
   given = segments[stretch.start.segment]
   (start, end) = (stretch.start.fraction, stretch.end.fraction)
@@ -245,21 +245,29 @@ spec fn is_on(stretch: Stretch, segments: Size) -> Bool {
     and 0.0 <= stretch.start.fraction <= stretch.end.fraction <= 1.0
 }
 
-// This side's stretches are on the outline, and the scale suits it.
+// Each of this side's stretches is on one of the outline's segments, which the scale suits.
 spec fn are_on(stretches: [Stretch], side: Side, source: Source, scale: Scale) -> Bool {
-  all_fit(source.segments, F64.max_value())
-    and (every segment in source.segments { ends_fit(scale.apply(segment), 1.0) })
-    and every stretch in stretches {
-      stretch.start.side != side or is_on(stretch, source.segments.size)
-    }
+  not source.whole.is_nan() and every stretch in stretches {
+    stretch.start.side != side
+      or (is_on(stretch, source.segments.size)
+        and is_suited(key_of(source.segments[stretch.start.segment]), scale))
+  }
 }
 
-spec fn Portion.is_part_of(self, segments: [Segment]) -> Bool {
-  0.0 <= @from <= 1.0 and 0.0 <= @to <= 1.0 and any given in segments { is_same(@segment(), given) }
+pub spec fn is_suited(key: SegmentKey, scale: Scale) -> Bool {
+  ends_fit(scale.apply(segment_of(key)), 1.0)
+}
+
+// It's part of the segment that the stretch names.
+spec fn Portion.stands_for(self, stretch: Stretch, segments: [Segment]) -> Bool {
+  0.0 <= @from <= 1.0
+    and 0.0 <= @to <= 1.0
+    and 0 <= stretch.start.segment < segments.size
+    and @key == key_of(segments[stretch.start.segment])
 }
 
 spec fn Portion.fits(self, scale: Scale) -> Bool {
-  0.0 <= @from <= 1.0 and 0.0 <= @to <= 1.0 and ends_fit(scale.apply(@segment()), 1.0)
+  0.0 <= @from <= 1.0 and 0.0 <= @to <= 1.0 and is_suited(@key, scale)
 }
 
 // Each portion is a different stretch, and they're all on the same outline.

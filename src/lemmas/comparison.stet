@@ -1,4 +1,4 @@
-// The lemmas that proved.stet uses about comparison.stet.
+// The lemmas that the proofs in comparison.stet and proved.stet use.
 
 part of comparison
 
@@ -24,4 +24,12 @@ pub proof fn what_counts_settles_the_measurement(
 proof fn the_scene_settles_the_measurement(a: Comparison, b: Comparison) {
   require identical(a.scene, b.scene)
   claim are_alike(a.measurement(), b.measurement())
+}
+
+// A segment that counts is in the tree, whose edges are all between -1 and 1.
+proof fn scale_suits_what_counts(outline: Outline, tree: Tree, scale: Scale) {
+  require all_fit(outline.given, F64.max_value()), is_scaled_from(tree, outline.segments, scale)
+  claim every index, segment in outline.given {
+    if counts(outline.given, index) { is_suited(key_of(segment), scale) }
+  }
 }
