@@ -1,8 +1,9 @@
 // Checks large and awkward outlines whose answers are known, and that none takes too long. An
 // argument sets the number of segments.
-import hausdorff { Point, Segment, polygon, polyline }
-import math { pi, tau }
+import hausdorff { Point, Segment, polyline }
+import math { pi }
 import random
+import ./support/harness { circle, count_argument, describe, require_in_time, require_right, timed }
 
 data Case {
   name: Text,
@@ -13,18 +14,8 @@ data Case {
   stretches: Int,
 }
 
-data WrongAnswer { name: Text, bounds: hausdorff.Bounds, stretches: Int }
-data TooSlow { name: Text, time: Duration }
-
 // About ten times what the slowest case takes, so a slow machine passes and quadratic work doesn't.
 const time_for_each_segment = 300us
-
-fn circle(count: Size, radius: F64, phase: F64 = 0.0) -> List<Segment> {
-  polygon(List.filled_by(count, i => {
-    angle = tau * (F64(i) + phase) / F64(count)
-    Point { x: angle.cos(), y: angle.sin() } * radius
-  }))
-}
 
 // Each corner of one polygon is opposite the middle of an edge of the other, so they all tie.
 fn resampled_circle(count: Size) -> Case {
@@ -200,25 +191,19 @@ fn is_late_pause(case: Case, spot: hausdorff.Spot) -> Bool {
 }
 
 fn run(case: Case, time_limit: Duration) {
-  start = Clock.monotonic()
-  report = hausdorff.check(case.first, case.second, case.tolerance)
-  time = Clock.monotonic() - start
+  (report, time) = timed(() => hausdorff.check(case.first, case.second, case.tolerance))
   Console.print("{case.name}: {time.ms()} ms")
 
   bounds = report.measurement.worst.bounds
-  if not (bounds.lower <= case.distance <= bounds.upper)
-      or report.stretches.size != case.stretches
-      or report.stretches.any(stretch => is_late_pause(case, stretch.start)) {
-    fail WrongAnswer { name: case.name, bounds, stretches: report.stretches.size }
-  }
-
-  if time > time_limit { fail TooSlow { name: case.name, time } }
+  is_right = bounds.lower <= case.distance <= bounds.upper
+    and report.stretches.size == case.stretches
+    and not report.stretches.any(stretch => is_late_pause(case, stretch.start))
+  require_right(case.name, is_right, describe(report))
+  require_in_time(case.name, time, time_limit)
 }
 
-data NotACount {}
-
 fn main() {
-  count = if Env.args() is [argument] { argument.to_int() else fail NotACount {} } else { 100_000 }
+  count = count_argument(otherwise: 100_000)
   time_limit = 1s + time_for_each_segment * count
   run(resampled_circle(count), time_limit)
   run(nested_circles(count), time_limit)

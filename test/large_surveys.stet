@@ -1,13 +1,11 @@
 // Surveys large outlines whose departures are known, and checks that none takes much longer than
 // its check does. An argument sets the number of segments.
-import hausdorff { Point, Segment, Survey, polygon, polyline }
+import hausdorff { Point, Segment, Survey, polyline }
 import math { pi, tau }
 import random
+import ./support/harness { circle, count_argument, require_in_time, require_right, timed }
 
 data Case { name: Text, first: List<Segment>, second: List<Segment>, tolerance: F64 }
-
-data WrongAnswer { name: Text, joining_distance: F64, departures: Int }
-data TooSlow { name: Text, joining_distance: F64, time: Duration }
 
 // The slowest case takes about three times as long as its check. The second is for a busy machine.
 fn time_limit(check_time: Duration) -> Duration { 1s + check_time * 5 }
@@ -21,14 +19,6 @@ fn line(x1: F64, y1: F64, x2: F64, y2: F64) -> Segment {
   Segment { start: Point { x: x1, y: y1 }, end: Point { x: x2, y: y2 } }
 }
 
-// Each corner is given this many `times` in a row.
-fn circle(count: Size, radius: F64, times: Size = 1) -> List<Segment> {
-  polygon(List.filled_by(count * times, i => {
-    angle = tau * F64(i / times) / F64(count)
-    Point { x: angle.cos(), y: angle.sin() } * radius
-  }))
-}
-
 // The same drawing at a slant, so that upright boxes would be no help.
 fn turned(segments: [Segment], turn: Point = Point { x: 0.8, y: 0.6 }) -> List<Segment> {
   segments.map(segment => Segment {
@@ -40,28 +30,23 @@ fn turned(segments: [Segment], turn: Point = Point { x: 0.8, y: 0.6 }) -> List<S
 // Each trial is a joining distance, and the number of departures that it should give.
 fn run(case: Case, trials: [(F64, Int)], is_right: fn(Survey) -> Bool) {
   Case { name, first, second, tolerance } = case
-  check_start = Clock.monotonic()
-  report = hausdorff.check(first, second, tolerance)
-  check_time = Clock.monotonic() - check_start
+  (report, check_time) = timed(() => hausdorff.check(first, second, tolerance))
   Console.print("{name}: {report.stretches.size} stretches in {check_time.ms()} ms")
 
   for (joining_distance, departures) in trials {
-    start = Clock.monotonic()
-    found = hausdorff.survey(first, second, tolerance, joining_distance)
-    time = Clock.monotonic() - start
+    (found, time) = timed(() => hausdorff.survey(first, second, tolerance, joining_distance))
     Console.print("  joined at {joining_distance}: {time.ms()} ms")
 
-    if found.report != report or found.departures.size != departures or not is_right(found) {
-      fail WrongAnswer { name, joining_distance, departures: found.departures.size }
-    }
-
-    if time > time_limit(check_time) { fail TooSlow { name, joining_distance, time } }
+    trial = "{name}, joined at {joining_distance}"
+    is_expected = found.report == report and found.departures.size == departures and is_right(found)
+    require_right(trial, is_expected, "{found.departures.size} departures")
+    require_in_time(trial, time, time_limit(check_time))
   }
 }
 
 // With 100,000 edges, the lengths are 6283.1853 and 6302.0349.
 fn two_circles(name: Str, count: Size, times: Size) {
-  (first, second) = (circle(count, 1000.0, times), circle(count, 1003.0))
+  (first, second) = (circle(count, 1000.0, times: times), circle(count, 1003.0))
   case = Case { name, first, second, tolerance: 1.0 }
   run(case, [(0.0, 2), (50.0, 2), (infinity, 2)], found => {
     found.report.stretches.size == 2 * count
@@ -165,10 +150,8 @@ fn waveform(count: Size) {
   run(case, [(1.0, 2), (1999.999, 2), (infinity, 1)], _ => true)
 }
 
-data NotACount {}
-
 fn main() {
-  count = if Env.args() is [argument] { argument.to_int() else fail NotACount {} } else { 100_000 }
+  count = count_argument(otherwise: 100_000)
   two_circles("two circles", count, times: 1)
   two_circles("two circles, one with pauses", count, times: 3)
   speck_in_a_circle(count)

@@ -2,11 +2,9 @@
 // None may take too long. An argument makes the recordings that many times as long.
 import hausdorff { Point, Segment, polyline }
 import math { tau }
+import ./support/harness { count_argument, describe, require_in_time, require_right, timed }
 
 data Recording { levels: List<F64>, rate: F64 }
-
-data WrongAnswer { name: Text, bounds: hausdorff.Bounds, stretches: Int }
-data TooSlow { name: Text, time: Duration }
 
 // Over ten times what the slowest case takes, so a slow machine passes and quadratic work doesn't.
 const time_for_each_sample = 100us
@@ -50,30 +48,22 @@ fn run(name: Str, recording: Recording, change: Change, stretches: Int?) {
   Recording { levels, rate } = recording
   (first, second) = (drawn(levels, rate), drawn(levels.map(level => change.apply(level)), rate))
 
-  start = Clock.monotonic()
-  report = hausdorff.check(first, second, 100.0)
-  checked = Clock.monotonic()
-  found = hausdorff.survey(first, second, 100.0, 0.0)
-  (check_time, survey_time) = (checked - start, Clock.monotonic() - checked)
+  (report, check_time) = timed(() => hausdorff.check(first, second, 100.0))
+  (found, survey_time) = timed(() => hausdorff.survey(first, second, 100.0, 0.0))
   Console.print("{change} {name}: checked in {check_time.ms()} ms, surveyed in {survey_time.ms()}")
 
   bounds = report.measurement.worst.bounds
-  if report.verdict is not :failed
-      or not (bounds.lower <= change.gap <= bounds.upper)
-      or (stretches is some(count) and report.stretches.size != count)
-      or report.stretches.any(stretch => stretch.start.side is :second)
-      or found.report != report {
-    fail WrongAnswer { name, bounds, stretches: report.stretches.size }
-  }
-
-  time = max(check_time, survey_time)
-  if time > time_for_each_sample * levels.size { fail TooSlow { name, time } }
+  is_right = report.verdict is :failed
+    and bounds.lower <= change.gap <= bounds.upper
+    and (stretches is none or stretches == report.stretches.size)
+    and report.stretches.all(stretch => stretch.start.side is :first)
+    and found.report == report
+  require_right(name, is_right, describe(report))
+  require_in_time(name, max(check_time, survey_time), time_for_each_sample * levels.size)
 }
 
-data NotACount {}
-
 fn main() {
-  times = if Env.args() is [argument] { argument.to_int() else fail NotACount {} } else { 1 }
+  times = count_argument(otherwise: 1)
   run("noise", noise(100_000 * times), :clipped, if times == 1 { 60_812 } else { none })
   run("tone", tone(96_000 * times), :clipped, 64_000 * times)
   run("tone", tone(96_000 * times), :halved, 64_000 * times)
