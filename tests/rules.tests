@@ -65,7 +65,7 @@ fn rearranged(edit rng: Rng, segments: [Segment]) -> List<Segment> {
 
 fn expect_on_its_segment(outlines: Outlines, spot: Spot, rounding: F64) {
   segment = outlines.on(spot.side)[spot.segment]
-  expect places_left(outlines.on(spot.side)).has(spot.segment)
+  expect counted_indexes(outlines.on(spot.side)).has(spot.segment)
   place = Part { segment, from: spot.fraction, to: spot.fraction }
   expect 0.0 <= spot.fraction <= 1.0
   expect is_within(place, [dot(spot.point.x, spot.point.y)], rounding)
@@ -127,33 +127,18 @@ fn has_length(segment: Segment) -> Bool {
   segment.start.x != segment.end.x or segment.start.y != segment.end.y
 }
 
-// Whether one of a side's stretches runs right to an end of its segment that's at this point.
-fn is_shown(outlines: Outlines, side: Side, stretches: [Stretch], point: Point) -> Bool {
-  stretches.filter(stretch => stretch.start.side == side).any(stretch => {
-    Segment { start, end } = outlines.on(side)[stretch.start.segment]
-    (stretch.start.fraction == 0.0 and start == point)
-      or (stretch.end.fraction == 1.0 and end == point)
-  })
-}
-
-// A pause only has a stretch where no line ends, and no other pause has one.
-fn expect_pauses_left_out(outlines: Outlines, stretches: [Stretch]) {
-  for at, stretch in stretches {
-    Spot { side, segment: index, .. } = stretch.start
-    segment = outlines.on(side)[index]
-    if has_length(segment) { continue }
-    point = segment.start
-    expect not outlines.on(side)
-      .any(other => has_length(other) and (other.start == point or other.end == point))
-    expect not is_shown(outlines, side, stretches[..at], point)
+fn expect_lone_points_listed_once(outlines: Outlines, stretches: [Stretch]) {
+  named = stretches.map(stretch => (stretch.start.side, stretch.start.segment))
+  for (side, index) in named {
+    expect has_length(outlines.on(side)[index]) or named.count(other => other == (side, index)) == 1
   }
 }
 
-// The parts of one side that are in no stretch. A pause is in any stretch that has its point.
+// The parts of one side that are in no stretch, on the segments that count.
 fn unlisted_parts(outlines: Outlines, side: Side, stretches: [Stretch]) -> List<Part> {
   var parts = List<Part>()
-  for index, segment in outlines.on(side) {
-    if not has_length(segment) and is_shown(outlines, side, stretches, segment.start) { continue }
+  for index in counted_indexes(outlines.on(side)) {
+    segment = outlines.on(side)[index]
     var from = 0.0
     for stretch in stretches {
       if stretch.start.side != side or stretch.start.segment != index { continue }
@@ -173,7 +158,7 @@ fn expect_right_stretches(outlines: Outlines, tolerance: F64) {
   report = check(outlines.first, outlines.second, tolerance)
   expect report.stretches.is_empty() == (report.verdict is not :failed)
   expect_stretches_stray(outlines, report, tolerance)
-  expect_pauses_left_out(outlines, report.stretches)
+  expect_lone_points_listed_once(outlines, report.stretches)
 
   allowance = checked_rounding(outlines, report.measurement) * match report.verdict {
     :passed => 0.0
@@ -546,21 +531,11 @@ test "order and direction change no bit of the departures or the totals" (
   expect bits_of(survey(first, second, tolerance, distance)) == bits_of(after)
 }
 
-// The points that a pen passes through, and the same with some of them given several times.
-data Stroke { plain: List<Point>, rested: List<Point> }
-
-fn random_stroke(edit rng: Rng, layout: Layout, magnitude: Magnitude) -> Stroke {
-  plain = List.filled_by(1 + rng.below(6), _ => random_point(edit rng, layout) * magnitude.factor)
-  Stroke { plain, rested: plain.flat_map(point => List.filled(1 + rng.below(3), point)) }
-}
-
-fn outlines_with_pauses(edit rng: Rng, layout: Layout, magnitude: Magnitude) -> Outlines {
-  first = random_stroke(edit rng, layout, magnitude)
-  second = random_stroke(edit rng, layout, magnitude)
-  Outlines {
-    first: rearranged(edit rng, polyline(first.rested)),
-    second: rearranged(edit rng, polyline(second.rested)),
-  }
+// One stroke, in any order and direction, in which the pen rests at some of its points.
+fn resting_stroke(edit rng: Rng, layout: Layout, magnitude: Magnitude) -> List<Segment> {
+  points = List.filled_by(1 + rng.below(6), _ => random_point(edit rng, layout) * magnitude.factor)
+  rested = points.flat_map(point => List.filled(1 + rng.below(3), point))
+  rearranged(edit rng, polyline(rested))
 }
 
 test "strokes with pauses are checked and surveyed rightly, in any order" (
@@ -571,8 +546,9 @@ test "strokes with pauses are checked and surveyed rightly, in any order" (
   joining: Joining,
 ) {
   var rng = random.new(seed)
-  outlines = outlines_with_pauses(edit rng, layout, magnitude)
-  Outlines { first, second } = outlines
+  first = resting_stroke(edit rng, layout, magnitude)
+  second = resting_stroke(edit rng, layout, magnitude)
+  outlines = Outlines { first, second }
   tolerance = tolerance_for(edit rng, kind, measure(first, second), magnitude)
   distance = joining_for(edit rng, joining, check(first, second, tolerance), magnitude)
   expect_right_stretches(outlines, tolerance)
@@ -582,8 +558,8 @@ test "strokes with pauses are checked and surveyed rightly, in any order" (
   expect bits_of(survey(first, second, tolerance, distance)) == bits_of(after)
 }
 
-// The places of what's left once a stroke's pauses and a lone point's repeats are removed.
-fn places_left(segments: [Segment]) -> List<Int> {
+// The model of which segments count: all but a stroke's pauses and a lone point's repeats.
+fn counted_indexes(segments: [Segment]) -> List<Int> {
   List.filled_by(segments.size, index => index).filter(index => {
     point = segments[index].start
     has_length(segments[index])
@@ -609,6 +585,26 @@ fn add_pauses(edit rng: Rng, edit segments: List<Segment>, layout: Layout, magni
   }
 }
 
+fn expect_pauses_ignored(
+  edit rng: Rng,
+  outlines: Outlines,
+  magnitude: Magnitude,
+  kind: Tolerance,
+  joining: Joining,
+) {
+  Outlines { first, second } = outlines
+  (in_first, in_second) = (counted_indexes(first), counted_indexes(second))
+  plain = Outlines { first: in_first.map(at => first[at]), second: in_second.map(at => second[at]) }
+
+  tolerance = tolerance_for(edit rng, kind, measure(plain.first, plain.second), magnitude)
+  distance = joining_for(edit rng, joining, check(plain.first, plain.second, tolerance), magnitude)
+  expected = survey(plain.first, plain.second, tolerance, distance)
+  found = survey(first, second, tolerance, distance)
+  expect_identical(found, renumbered(expected, in_first, in_second))
+  expect found.report == check(first, second, tolerance)
+  expect found.report.measurement == measure(first, second)
+}
+
 test "pauses and a lone point's repeats change nothing but the segment numbers" (
   seed: u32,
   layout: Layout,
@@ -626,25 +622,22 @@ test "pauses and a lone point's repeats change nothing but the segment numbers" 
 
   add_pauses(edit rng, edit first, layout, magnitude)
   add_pauses(edit rng, edit second, layout, magnitude)
-  (in_first, in_second) = (places_left(first), places_left(second))
-  plain = Outlines { first: in_first.map(at => first[at]), second: in_second.map(at => second[at]) }
-
-  tolerance = tolerance_for(edit rng, kind, measure(plain.first, plain.second), magnitude)
-  distance = joining_for(edit rng, joining, check(plain.first, plain.second, tolerance), magnitude)
-  expected = survey(plain.first, plain.second, tolerance, distance)
-  found = survey(first, second, tolerance, distance)
-  expect_identical(found, renumbered(expected, in_first, in_second))
-  expect found.report == check(first, second, tolerance)
-  expect found.report.measurement == measure(first, second)
+  expect_pauses_ignored(edit rng, Outlines { first, second }, magnitude, kind, joining)
 }
 
-test "a pen that rests gives as many stretches as one that doesn't" (seed: u32, layout: Layout) {
+test "a pen that rests gets the same answer as one that doesn't" (
+  seed: u32,
+  layout: Layout,
+  joining: Joining,
+) {
   var rng = random.new(seed)
-  first = random_stroke(edit rng, layout, :ordinary)
-  second = random_stroke(edit rng, layout, :ordinary)
-  for tolerance in [0.0, 0.25, rng.float()] {
-    plain = check(polyline(first.plain), polyline(second.plain), tolerance)
-    rested = check(polyline(first.rested), polyline(second.rested), tolerance)
-    expect rested.stretches.size == plain.stretches.size
-  }
+  first = resting_stroke(edit rng, layout, :ordinary)
+  second = resting_stroke(edit rng, layout, :ordinary)
+  expect_pauses_ignored(
+    edit rng,
+    Outlines { first, second },
+    :ordinary,
+    each(Tolerance.all),
+    joining,
+  )
 }
