@@ -1,8 +1,7 @@
 // Helpers for the tests whose answers were worked out by hand.
 
 import ../hausdorff {
-  Departure, Extent, Gap, Point, Segment, Side, Spot, Stretch, Survey, Totals, check, measure,
-  survey,
+  Departure, Point, Segment, Side, Stretch, Survey, Totals, check, measure, survey,
 }
 
 pub fn points(pairs: [(F64, F64)]) -> List<Point> { pairs.map(((x, y)) => Point { x, y }) }
@@ -39,50 +38,4 @@ pub fn expect_departure(departure: Departure, side: Side, stretches: [Int], gap:
   expect departure.side == side and departure.stretches == stretches
   expect is_about(departure.gap.bounds.lower, gap) and is_about(departure.gap.bounds.upper, gap)
   expect is_about(departure.length, length)
-}
-
-// The same survey, with segment i of each outline given the number that's at i in its list.
-pub fn renumbered(take found: Survey, first: [Int], second: [Int]) -> Survey {
-  renumber_gap(edit found.report.measurement.worst, first, second)
-  renumber_gap(edit found.report.measurement.from_first, first, second)
-  renumber_gap(edit found.report.measurement.from_second, first, second)
-  for edit departure in found.departures { renumber_gap(edit departure.gap, first, second) }
-  for edit stretch in found.report.stretches {
-    renumber(edit stretch.start, first, second)
-    renumber(edit stretch.end, first, second)
-    renumber_gap(edit stretch.gap, first, second)
-  }
-
-  found
-}
-
-fn renumber_gap(edit gap: Gap, first: [Int], second: [Int]) {
-  renumber(edit gap.farthest, first, second)
-  renumber(edit gap.nearest, first, second)
-}
-
-fn renumber(edit spot: Spot, first: [Int], second: [Int]) {
-  spot.segment = if spot.side is :first { first[spot.segment] } else { second[spot.segment] }
-}
-
-// `==` compares all but the sign of a zero.
-pub fn expect_identical(found: Survey, expected: Survey) {
-  expect found == expected and signs_of(found) == signs_of(expected)
-}
-
-fn signs_of(found: Survey) -> List<u64> {
-  Survey { report, departures, first, second } = found
-  gaps = report.stretches.map(stretch => stretch.gap)
-    + departures.map(departure => departure.gap)
-    + [report.measurement.worst, report.measurement.from_first, report.measurement.from_second]
-  spots = report.stretches.flat_map(stretch => [stretch.start, stretch.end])
-    + gaps.flat_map(gap => [gap.farthest, gap.nearest])
-  numbers = spots.flat_map(spot => [spot.fraction, spot.point.x, spot.point.y])
-    + gaps.flat_map(gap => [gap.bounds.lower, gap.bounds.upper])
-    + departures.flat_map(departure => {
-      Extent { low, high } = departure.box
-      [departure.length, low.x, low.y, high.x, high.y]
-    })
-    + [first.whole, first.stray, second.whole, second.stray]
-  numbers.map(number => number.bits() >> 63)
 }

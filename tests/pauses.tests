@@ -4,9 +4,9 @@ import ../hausdorff {
   Bounds, Measurement, Point, Side, Survey, check, measure, polygon, polyline, survey,
 }
 import ./answers {
-  expect_departure, expect_identical, expect_stretch, has_lengths, is_about, is_at, points,
-  renumbered, surveyed,
+  expect_departure, expect_stretch, has_lengths, is_about, is_at, points, surveyed,
 }
+import ./bits { expect_identical, renumbered }
 import ./shapes { dot, line, road }
 
 fn listed(found: Survey, side: Side = :first) -> List<Int> {

@@ -7,7 +7,7 @@ import ../hausdorff {
   polyline, survey,
 }
 import ../src/geometry { closest_approach }
-import ./answers { expect_identical, renumbered }
+import ./bits { expect_identical, expect_same_summary, renumbered }
 import ./exact { Part, is_beyond, is_within }
 import ./shapes { Layout, dot, random_point, random_segments }
 
@@ -497,25 +497,6 @@ test "any floats at all are surveyed rightly or refused" (
   }
 }
 
-// Every number in a survey that isn't an index or a fraction, bit for bit.
-fn bits_of(found: Survey) -> List<u64> {
-  var numbers: List<F64> = [
-    found.first.whole,
-    found.first.stray,
-    found.second.whole,
-    found.second.stray,
-  ]
-  for departure in found.departures {
-    Departure { side, gap, length, box, .. } = departure
-    numbers.extend([F64(Int(side)), length, gap.bounds.lower, gap.bounds.upper])
-    for point in [gap.farthest.point, gap.nearest.point, box.low, box.high] {
-      numbers.extend([point.x, point.y])
-    }
-  }
-
-  numbers.map(number => number.bits())
-}
-
 test "order and direction change no bit of the departures or the totals" (
   seed: u32,
   layout: Layout,
@@ -528,7 +509,7 @@ test "order and direction change no bit of the departures or the totals" (
   tolerance = tolerance_for(edit rng, kind, measure(first, second), magnitude)
   distance = joining_for(edit rng, joining, check(first, second, tolerance), magnitude)
   after = survey(rearranged(edit rng, first), rearranged(edit rng, second), tolerance, distance)
-  expect bits_of(survey(first, second, tolerance, distance)) == bits_of(after)
+  expect_same_summary(after, survey(first, second, tolerance, distance))
 }
 
 // One stroke, in any order and direction, in which the pen rests at some of its points.
@@ -555,7 +536,7 @@ test "strokes with pauses are checked and surveyed rightly, in any order" (
   expect_right_survey(outlines, tolerance, distance)
 
   after = survey(rearranged(edit rng, first), rearranged(edit rng, second), tolerance, distance)
-  expect bits_of(survey(first, second, tolerance, distance)) == bits_of(after)
+  expect_same_summary(after, survey(first, second, tolerance, distance))
 }
 
 // The model of which segments count: all but a stroke's pauses and a lone point's repeats.
