@@ -1,5 +1,5 @@
-import ./tests/answers { is_at }
-import ./tests/shapes { dot, line, road }
+import ./tests/support/answers { is_at }
+import ./tests/support/shapes { dot, line, road }
 
 const broken_road = [line(0.0, 0.0, 2.0, 0.0), line(10.0, 0.0, 8.0, 0.0)]
 

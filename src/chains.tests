@@ -2,7 +2,7 @@ import graph { UnionFind }
 import math { tau }
 import random
 import ./geometry { Point }
-import ../tests/shapes { Layout, random_segments }
+import ../tests/support/shapes { Layout, random_segments }
 
 // For each segment, the first one that it's linked to, going by every pair.
 fn plain_labels(segments: [Segment], distance: F64) -> List<Int> {

@@ -1,5 +1,5 @@
 import random
-import ../tests/shapes { Layout, line, random_segments, road }
+import ../tests/support/shapes { Layout, line, random_segments, road }
 
 test "the search finds a stretch by itself, even if a check only just fails" (
   seed: u32,

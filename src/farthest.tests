@@ -2,8 +2,8 @@ import random
 import ./geometry { Segment }
 import ./probe { fraction_of }
 import ./tree { Tree }
-import ../tests/exact { Part, is_beyond, is_within }
-import ../tests/shapes { Layout, dot, line, random_segments }
+import ../tests/support/exact { Part, is_beyond, is_within }
+import ../tests/support/shapes { Layout, dot, line, random_segments }
 
 // The farthest point, and its distance.
 fn search(segments: [Segment], others: [Segment]) -> (Part, F64) {

@@ -1,6 +1,6 @@
 import random
-import ../tests/exact { Part, is_beyond, is_within }
-import ../tests/shapes { Layout, dot, line, random_point, random_segments }
+import ../tests/support/exact { Part, is_beyond, is_within }
+import ../tests/support/shapes { Layout, dot, line, random_point, random_segments }
 
 const floor = line(0.0, 0.0, 8.0, 0.0)
 

@@ -1,5 +1,5 @@
 import random
-import ../tests/shapes { Layout, line, random_segments }
+import ../tests/support/shapes { Layout, line, random_segments }
 
 test "edges are cut at their median, even if many tie" (seed: u32, layout: Layout) {
   var rng = random.new(seed)

@@ -1,7 +1,7 @@
 import math { tau }
 import random
-import ../tests/exact { Part, is_beyond }
-import ../tests/shapes { Layout, random_point, random_segments }
+import ../tests/support/exact { Part, is_beyond }
+import ../tests/support/shapes { Layout, random_point, random_segments }
 import ./geometry { closest_approach }
 
 fn edges_of(segments: [Segment]) -> List<Edge> {

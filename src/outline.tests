@@ -1,4 +1,4 @@
-import ../tests/shapes { line }
+import ../tests/support/shapes { line }
 
 test "segments are turned and sorted, and remember where they came from" {
   outline = Outline([line(3.0, 0.0, 4.0, 0.0), line(-1.0, 2.0, -1.0, -2.0)])

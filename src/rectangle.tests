@@ -1,6 +1,6 @@
 import random
-import ../tests/exact { Part, is_beyond }
-import ../tests/shapes { Layout, dot, line, random_point, random_segments }
+import ../tests/support/exact { Part, is_beyond }
+import ../tests/support/shapes { Layout, dot, line, random_point, random_segments }
 
 test "a gap is to a side or to a corner, whatever the direction's length" {
   size = each(1.0, 1e-9, 1e9)

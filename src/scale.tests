@@ -1,4 +1,4 @@
-import ../tests/shapes { dot, line }
+import ../tests/support/shapes { dot, line }
 
 test "a coordinate of any size is scaled to under 1, and comes back unchanged" {
   x = each(0.0, 5e-324, 1e-200, 1.0, -12345.678, F64.max_value())

@@ -1,7 +1,7 @@
 import ./geometry { Segment }
 import ./probe { fraction_of }
 import ./tree { Tree }
-import ../tests/shapes { dot, line }
+import ../tests/support/shapes { dot, line }
 
 // The stray parts of one segment, as fractions to six places.
 fn strays(segment: Segment, others: [Segment], limit: F64) -> List<(F64, F64)> {

@@ -1,4 +1,4 @@
-import ../tests/shapes { line }
+import ../tests/support/shapes { line }
 
 test "where copies of a segment have different stretches, each part counts once" {
   (road, lane) = (line(0.0, 0.0, 8.0, 0.0), line(0.0, 0.0, 16.0, 0.0))

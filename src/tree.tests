@@ -1,7 +1,7 @@
 import math { pi, tau }
 import random { Rng }
 import ./geometry { noise }
-import ../tests/shapes { Layout, line, random_point, random_segments }
+import ../tests/support/shapes { Layout, line, random_point, random_segments }
 
 test "the nearest edge is as near as any in a plain list" (seed: u32, layout: Layout) {
   var rng = random.new(seed)

@@ -3,11 +3,11 @@
 import ../hausdorff {
   Bounds, Measurement, Point, Side, Survey, check, measure, polygon, polyline, survey,
 }
-import ./answers {
+import ./support/answers {
   expect_departure, expect_stretch, has_lengths, is_about, is_at, points, surveyed,
 }
-import ./bits { expect_identical, renumbered }
-import ./shapes { dot, line, road }
+import ./support/bits { expect_identical, renumbered }
+import ./support/shapes { dot, line, road }
 
 fn listed(found: Survey, side: Side = :first) -> List<Int> {
   found.report.stretches

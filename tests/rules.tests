@@ -7,9 +7,9 @@ import ../hausdorff {
   polyline, survey,
 }
 import ../src/geometry { closest_approach }
-import ./bits { expect_identical, expect_same_summary, renumbered }
-import ./exact { Part, is_beyond, is_within }
-import ./shapes { Layout, dot, random_point, random_segments }
+import ./support/bits { expect_identical, expect_same_summary, renumbered }
+import ./support/exact { Part, is_beyond, is_within }
+import ./support/shapes { Layout, dot, random_point, random_segments }
 
 table Magnitude     | factor: F64 {
   ordinary          | 1.0

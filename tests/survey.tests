@@ -1,10 +1,10 @@
 // Surveys whose answers were worked out by hand.
 
 import ../hausdorff { InvalidInput, Side, Totals, check, polygon, polyline, survey }
-import ./answers {
+import ./support/answers {
   expect_departure, expect_stretch, has_lengths, is_about, is_at, points, surveyed,
 }
-import ./shapes { dot, line, road }
+import ./support/shapes { dot, line, road }
 
 test "a bump strays from a straight line, and the line from the bump" {
   bump = polyline(points([(0.0, 0.0), (5.0, 2.0), (10.0, 0.0)]))

@@ -1,6 +1,6 @@
 // Helpers for the tests whose answers were worked out by hand.
 
-import ../hausdorff {
+import ../../hausdorff {
   Departure, Point, Segment, Side, Stretch, Survey, Totals, check, measure, survey,
 }
 

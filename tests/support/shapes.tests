@@ -1,7 +1,7 @@
 // Outlines for the other tests.
 
 import random { Rng }
-import ../src/geometry { Point, Segment }
+import ../../src/geometry { Point, Segment }
 
 pub fn line(x1: F64, y1: F64, x2: F64, y2: F64) -> Segment {
   Segment { start: Point { x: x1, y: y1 }, end: Point { x: x2, y: y2 } }

@@ -1,6 +1,6 @@
 // Compares two surveys bit for bit. `==` alone would miss the sign of a zero.
 
-import ../hausdorff { Departure, Gap, Point, Spot, Survey }
+import ../../hausdorff { Departure, Gap, Point, Spot, Survey }
 
 pub fn expect_identical(found: Survey, expected: Survey) {
   expect found == expected and bits_of(found) == bits_of(expected)

@@ -2,7 +2,7 @@
 // size, looks at every pair of segments, and calls none of the package's code.
 
 import big { Integer }
-import ../src/geometry { Point, Segment }
+import ../../src/geometry { Point, Segment }
 
 // The part of a segment between two fractions of the way along it.
 pub data Part { segment: Segment, from: F64 = 0.0, to: F64 = 1.0 }
