@@ -1,13 +1,18 @@
 # hausdorff
 
-A Stet package that finds the worst gap between two outlines, such as a trace and its original.
-That's their Hausdorff distance: the farthest that any point of either is from the other, even in
-the middle of an edge. It gives tight bounds, two witness points, a verdict on your tolerance, and
-the stretches that stray beyond it. It can also join those into places to mend, worst first.
+This Stet package checks how closely one outline follows another, such as a trace and its original.
+It finds the worst gap between them, which is the farthest that any point of either is from the
+other, even in the middle of an edge. That's known as their Hausdorff distance.
+
+You give it two lists of line segments and a tolerance. It says whether the outlines pass, gives a
+lower and an upper bound on the gap, and shows you the two points that the gap lies between, which
+are called its witnesses. If they fail, it lists the stretches that stray beyond the tolerance, and
+can join those into places to mend, worst first.
 
 ## Using it
 
-Add this folder to your project with `stet add DIR local/hausdorff`.
+In your own project, run `stet add DIR local/hausdorff`, where DIR is this folder. Then save this
+program as src/main.stet. It checks a bump against the straight line that it was simplified to.
 
 ```stet
 import local/hausdorff { Point }
@@ -27,6 +32,8 @@ fn main() {
 }
 ```
 
+`stet run src/main.stet` prints the verdict, and then each part of a segment that strays:
+
 ```text
 failed: the worst gap is 2.000
 first outline, segment 0, 0.75 to 1.00
@@ -34,7 +41,7 @@ first outline, segment 1, 0.00 to 0.25
 second outline, segment 0, 0.40 to 0.60
 ```
 
-demo/main.stet is a longer example, which `stet run demo/main.stet` builds and runs.
+To try the package without a project, run `stet run demo/main.stet` in this folder.
 
 An outline is a list of `Segment { start, end }` in a plane, in any order and direction. Segments
 may cross, repeat or be single points, and needn't join up.
@@ -62,16 +69,17 @@ isn't finite, or a tolerance or joining distance that's negative or a NaN.
 A pen or a logger that stands still gives the same point again and again. Each repeat makes a pause:
 a segment whose two ends are exactly the same point. One with any length at all isn't a pause. You
 needn't clean pauses out. **Every answer is, bit for bit, the one that you'd get by first removing
-each stroke's pauses, and all but the first copy of each lone point,** from both outlines.
+each stroke's pauses, and all but the first copy of each lone point,** from both outlines. What's
+left are the segments that *count*.
 
 - **A stroke's pause** is one at an end of a segment that has a length, in the same outline,
   wherever they come in the list. No witness or stretch names it.
 - **A lone point** is a pause anywhere else, even partway along a segment. It counts, and has one
   stretch if it strays.
-- **Segment numbers** are still places in your list, with all the pauses counted.
+- **Segment numbers** are still indexes in your list, pauses and all.
 
 A rest costs little more than reading it, wherever it is. Ten million pauses add about 0.1 seconds
-to a check, and 0.3 to a survey.
+to a check or a survey.
 
 ## Finding the places to mend
 
@@ -117,10 +125,11 @@ A check that passes or is undecided has no departures, and stray lengths of 0.
 
 ## Rounding and verdicts
 
-The bounds already allow for rounding, so the true distance is between them. Each is within
-`rounding` of the distance that was found, and that's at most 1.2e-13 of the largest coordinate's
-size. Two lists of the same segments are exactly 0 apart, however often either repeats one, and
-wherever a stroke rests.
+Floating-point arithmetic isn't exact, so each measurement states its allowance for error, as
+`rounding`. That's at most 1.2e-13 of the largest coordinate's size. The bounds already include it,
+so the true distance is between them, and each is within `rounding` of the distance that was found.
+Two lists of the same segments are exactly 0 apart, however often either repeats one, and wherever a
+stroke rests.
 
 | Verdict | When | Stretches |
 |-|-|-|
@@ -159,22 +168,34 @@ times as many. It adds most where the check has least to do. Against a single se
 300 turns takes 4 times as long as its check. Cross-hatching inside a polygon of 50 to 300 sides
 takes 5 or 6 times as long, and 300 long lines among 200,000 points take 5.
 
-## What's proved, and what's tested
+## What's proved, and what's only tested
 
-**That the true distance is between the bounds is proved only in part.** So is the promise that the
-stretches are exactly what strays. The proofs go by distances as the package computes them, and only
-tests compare those with true distances.
+These things are proved, for every input:
+- Every call ends, and doesn't panic, given enough memory.
+- Input that can't be measured is refused, and nothing else is.
+- The verdict is the one that the bounds call for.
+- Reordering or reversing segments changes neither the verdict nor the measurement's bounds. Nor
+  does adding or removing a stroke's pauses or a lone point's repeats.
+- A survey puts every stretch in exactly one departure, and ranks the departures by the gaps that it
+  states for them.
+
+**That the true distance is between the bounds is tested, and proved only in part.** The same goes
+for the promise that the stretches are exactly what strays. So it isn't proved that an outline that
+passes is truly within the tolerance. The proofs go by distances as the package computes them, and
+only tests compare those with true distances, using exact arithmetic.
+
+Which stretches a survey joins, its lengths and boxes, and the speed are only tested.
+
+The rest of this section is the fine print.
 
 ### Proved for `measure` and `check`
 
 These hold of a survey's report too.
-- Every call ends, and doesn't panic, given enough memory.
-- Empty outlines, coordinates that aren't finite, and a negative or NaN tolerance are refused, and
-  nothing else is. The fault named is the tolerance's, or else the earliest in the first outline, or
-  else in the second.
-- Reordering or reversing segments changes neither the verdict nor any bit of the measurement's
-  bounds, witness points or `rounding`. Nor does adding or removing a stroke's pauses or a lone
-  point's repeats.
+- The input that's refused is an empty outline, a coordinate that isn't finite, or a tolerance
+  that's negative or a NaN. The fault named is the tolerance's, or else the earliest in the first
+  outline, or else in the second.
+- Order, direction, strokes' pauses and lone points' repeats change no bit of the measurement's
+  bounds, witness points or `rounding`.
 - A check passes exactly when the upper bound is within the tolerance, and fails exactly when the
   lower bound is beyond it. Its measurement is the one that `measure` returns.
 - `worst` is one of the two one-way gaps, and neither has a higher upper bound. It's `from_first` if
@@ -182,21 +203,17 @@ These hold of a survey's report too.
 - The worst gap's upper bound is 0 exactly when both outlines list the same segments, apart from
   strokes' pauses. A lone point counts as a segment here.
 - `rounding` is at most 1.2e-13 of the largest coordinate's size, or of 2.2e-308 if that's more.
+- Every spot names a segment that counts, and is at its stated fraction of it, give or take less
+  than `rounding` in each coordinate. No segment that counts is left out of what's measured.
 - A stretch's start, farthest witness and end are on one segment, in that order.
-- Every spot is at its stated fraction of the segment that it names, give or take an eighth of
-  `rounding` in each coordinate.
-- No spot names a stroke's pause, or any copy of a lone point but the first. The searches are given
-  all the other segments.
-- A check lists stretches exactly when it fails. If the search found no stretch, the check would
-  list the worst point alone. That it never needs to is only tested.
+- A check lists stretches exactly when it fails. If it found none, it would list the worst point
+  alone. That it never needs to is only tested.
 
 ### Proved for `survey`
 
-- Every call ends and doesn't panic, given enough memory.
-- It refuses what `check` does, and a negative or NaN joining distance, and nothing else. That fault
-  comes after the tolerance's, and before the outlines'.
+- It refuses what `check` does, and a joining distance that's negative or a NaN. That fault comes
+  after the tolerance's, and before the outlines'.
 - Its report is the one that `check` returns.
-- Every stretch is in exactly one departure.
 - A departure has at least one stretch. They're all on its outline and in ascending order, and its
   gap is that of one with the highest upper bound.
 - The departures are in order of upper bound, then outline, and then length, going by the bounds and
@@ -205,17 +222,20 @@ These hold of a survey's report too.
 
 ### Proved in part
 
-The searches save time by skipping most of each outline. It's proved that they have a reason for
-each skip, at 2^53 + 1 evenly spaced places along every segment that they're given.
-- **Finding the worst gap.** Unless the outlines list the same segments, each place lies between two
-  places that are both close to one segment of the other outline. Close means no farther than the
-  gap found, plus a quarter of `rounding`. The bounds leave room for that.
-- **Finding the nearest segment.** A segment is only skipped if a shape that encloses it is no
-  nearer than the answer, or if the answer is 0, give or take 1/128 of `rounding`.
-- **Finding what strays.** A place is only left out if it lies between two places that are both
-  within the tolerance of one segment, give or take 5/8 of `rounding`. A part is only included if
-  every segment of the other outline, or a shape that encloses it, is beyond the tolerance. The
-  exception is if two computed distances for one place differ by 3/8 of `rounding`.
+The package saves time by skipping most of each outline, and it's proved to have a reason for each
+skip. The proofs cover 2^53 + 1 evenly spaced points along every segment that counts. Each of these
+holds give or take less than `rounding`:
+- **No worse gap is skipped.** Unless the outlines list the same segments, each point lies between
+  two that are no farther than the gap found from one and the same segment of the other outline. The
+  bounds leave room for the give or take.
+- **No nearer segment is skipped.** In finding the segment that's nearest to a point, one is only
+  skipped if a shape that encloses it is no nearer than the answer, or if the answer is 0.
+- **Nothing that strays is skipped.** A point is only left out if it lies between two that are
+  within the tolerance of one and the same segment of the other outline.
+
+It's also proved that a part is only found to stray if every segment of the other outline, or a
+shape that encloses it, is beyond the tolerance. The exception is if two computed distances for one
+point disagree by more than rounding should allow.
 
 Getting from there to true distances takes three things that aren't proved: that the distance to a
 segment is convex, the triangle inequality, and limits on the error in each computed distance. Those
@@ -224,25 +244,24 @@ tested.
 
 ### Only tested
 
-- That the true distance is between the bounds, that the bounds are tight, that the witnesses are
-  that far apart, and that the stretches are what strays. The judge is a model in exact arithmetic
-  (tests/exact.tests), on random outlines with ties, slivers, and huge and tiny coordinates, and on
-  flawed copies of them.
-- That a stretch's gap is the worst on that stretch. The departures' gaps and order rest on this, as
-  does the first departure's showing the worst place.
-- The code around the search for what strays: that it passes in the right outlines and tolerance,
-  and lists everything that's found, in order. So it's only tested that a lone point that strays
-  has one stretch in the report.
-- That pauses change no bit of the stretches, the departures or the totals, or of the witnesses'
+- The true distance is between the bounds, the bounds are tight, the witnesses are that far apart,
+  and the stretches are what strays. The judge is a model in exact arithmetic, in
+  tests/support/exact.tests. It's given random outlines with ties, slivers, and huge and tiny
+  coordinates, and flawed copies of them.
+- A stretch's gap is the worst on that stretch. The departures' gaps and order rest on this, as does
+  the first departure's showing the worst place.
+- A check looks for what strays with the right outlines and tolerance, and lists all that it finds,
+  in order. So it's only tested that a lone point that strays has one stretch in the report.
+- Pauses change no bit of the stretches, the departures or the totals, or of the witnesses'
   fractions, and change no segment number except by moving it.
-- That two stretches share a departure exactly when a chain of neighbors links them, give or take
+- Two stretches share a departure exactly when a chain of neighbors links them, give or take
   `rounding`. The judges are the exact model, and a comparison of every pair.
-- That the lengths, totals and boxes are right.
-- That reordering or reversing segments doesn't move the stretches, and changes no bit of the
-  totals, or of the departures' order, lengths, boxes, bounds or witness points.
-- That answers come back in your units. The package works on coordinates that it has scaled to
-  between -1 and 1, and the proofs about spots and distances go by those.
-- What `polyline` and `polygon` return, and the speed.
+- The lengths, totals and boxes are right.
+- Reordering or reversing segments doesn't move the stretches, and changes no bit of the totals, or
+  of the departures' order, lengths, boxes, bounds or witness points.
+- Answers come back in your units. The package works on coordinates that it has scaled to between -1
+  and 1, and the proofs about spots and distances go by those.
+- `polyline` and `polygon` join the right points.
 
 ### Proving a program that uses the package
 
@@ -251,3 +270,18 @@ tested.
 the package's proofs, and so fails `stet prove`. One that says `must only panic explicitly` passes.
 That a program can add the package and pass is tested by `sh slow/importer.sh`, which `stet test`
 doesn't run.
+
+## Working on the package
+
+hausdorff.stet has the public calls, their types and their claims, and proved.stet has the laws
+about more than one call. The work is done in src/, starting from src/comparison.stet. NOTES.md
+lists the rules that a change has to keep.
+
+| Where | What's there | How to run it |
+|-|-|-|
+| A .tests file beside a module | Tests of that module, which can see its private names | `stet test` |
+| tests/ | Tests of the public calls, on cases worked out by hand and on random outlines. tests/support/ has the generators and judges. | `stet test` |
+| test/ | Scripts that build the package and time it on large outlines. test/support/ has what they share. | `stet test --scripts` |
+| slow/ | A script that takes too long to run for every change | `sh slow/importer.sh` |
+
+Before a change lands, `stet prove --thorough` and `stet test --thorough --scripts` have to pass.
