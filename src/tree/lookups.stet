@@ -40,6 +40,7 @@ fn Tree.find_nearer(self, node: Int, levels: Levels, point: Point, edit nearest:
     :leaf(from, to) => {
       for edge in from..to {
         invariant @has_neighbor(point, nearest) and nearest.distance <= old nearest.distance
+        invariant every i in from..edge { is_no_nearer(@edges[i].segment, point, nearest.distance) }
 
         candidate = Neighbor { edge, distance: distance(@segment(edge), point) }
         if candidate.distance < nearest.distance { nearest = candidate }
