@@ -7,7 +7,7 @@ pub proof fn Segment.point_fits(self, fraction: F64) {
   require ends_fit(self, 1.0), 0.0 <= fraction <= 1.0
   claim fits(@point_at(fraction), 1.0)
 
-  coordinate_fits(@start.x, @end.x, fraction)
+  coordinate_fits(@start.x, @end.x, fraction)  // Each coordinate is mixed on its own.
   coordinate_fits(@start.y, @end.y, fraction)
 }
 
@@ -19,6 +19,7 @@ proof fn coordinate_fits(start: F64, end: F64, fraction: F64) {
     (end - (end - start) * (1.0 - fraction)).abs() <= 1.0
   }
 
+  // The step is from the nearer end, so it's at most half of the way.
   half_step_fits(
     start,
     end,

@@ -99,7 +99,7 @@ pub proof fn resting_keeps_what_counts(a: [Segment], b: [Segment]) {
 
   prove every key: SegmentKey { times_counted(a, key) == times_counted(b, key) } by {
     if key.0 != key.1 {
-      pauses_have_other_keys(a, key)
+      pauses_have_other_keys(a, key)  // So only segments that have a length matter.
       pauses_have_other_keys(b, key)  // Likewise.
     } else {
       line_ends_carry_over(a, b, key.0)
@@ -139,6 +139,7 @@ proof fn rests_carry_over(a: [Segment], b: [Segment], point: PointKey) {
   require all_fit(a, F64.max_value()), all_fit(b, F64.max_value()), has_the_points(b, a)
   claim if rests_at(a, a.size, point) { rests_at(b, b.size, point) or ends_at(b, b.size, point) }
 
+  // A pause is told by its keys just as by its points.
   prove every pause in a {
     has_length(pause) == (point_key(pause.start) != point_key(pause.end))
   } by {

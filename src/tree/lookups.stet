@@ -39,7 +39,10 @@ fn Tree.find_nearer(self, node: Int, levels: Levels, point: Point, edit nearest:
   match @nodes[node].contents {
     :leaf(from, to) => {
       for edge in from..to {
+        // The answer only gets nearer,
         invariant @has_neighbor(point, nearest) and nearest.distance <= old nearest.distance
+
+        // so the edges that have been measured stay no nearer than it.
         invariant every i in from..edge { is_no_nearer(@edges[i].segment, point, nearest.distance) }
 
         candidate = Neighbor { edge, distance: distance(@segment(edge), point) }
