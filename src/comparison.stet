@@ -16,7 +16,7 @@ import ./promises {
 }
 import ./scale { Scale }
 import ./scene { Scene, Side, is_scaled_from }
-import ./summary { Source, is_suited, summarize }
+import ./summary { Source, is_suited, summarize, whole_length }
 import ./tree { Tree }
 
 // A scene, and what's needed to report on it in the caller's terms.
@@ -62,18 +62,21 @@ pub fn Comparison.measurement(self) -> Measurement {
   Measurement { worst, from_first, from_second, rounding: @scene.scale.rounding() }
 }
 
-pub fn Comparison.report(self, tolerance: F64) -> Report {
+// This uses up the comparison, so that its memory is free before anything more is built.
+pub fn Comparison.report(take self, tolerance: F64) -> Report {
   require tolerance >= 0.0
   claim every stretch in result.stretches {
-    names_its_segment(stretch, @first.given, @second.given, @scene.scale)
+    names_its_segment(stretch, old @first.given, old @second.given, old @scene.scale)
   }
 
   measurement = @measurement()
   verdict = measurement.worst.bounds.verdict(tolerance)
   if verdict is not :failed { return Report { verdict, measurement, stretches: [] } }
 
-  stretches = @stretches(:first, tolerance) + @stretches(:second, tolerance)
-  Report { verdict, measurement, stretches: at_least_the_worst(stretches, measurement.worst) }
+  (on_first, on_second) = (@stretches(:first, tolerance), @stretches(:second, tolerance))
+  _ = take self
+  stretches = at_least_the_worst(on_first + on_second, measurement.worst)
+  Report { verdict, measurement, stretches }
 }
 
 pub fn Comparison.survey(take self, tolerance: F64, joining_distance: F64) -> Survey {
@@ -84,15 +87,13 @@ pub fn Comparison.survey(take self, tolerance: F64, joining_distance: F64) -> Su
   claim is_ranked(result.departures)
   claim result.first.stray <= result.first.whole and result.second.stray <= result.second.whole
 
-  report = @report(tolerance)
   proof scale_suits_what_counts(@first, @scene.first, @scene.scale)
   proof scale_suits_what_counts(@second, @scene.second, @scene.scale)  // Likewise.
 
-  // Joining needs more memory than the check did, so the trees and the outlines are freed first.
-  Comparison { first, second, scene } = take self
-  scale = scene.scale
-  _ = take scene
-  summarize(report, Source(first, scale), Source(second, scale), scale, joining_distance)
+  scale = @scene.scale
+  first = Source { segments: @first.given, whole: whole_length(@first, scale) }
+  second = Source { segments: @second.given, whole: whole_length(@second, scale) }
+  summarize(@report(tolerance), first, second, scale, joining_distance)
 }
 
 // The margin in the bounds should always leave room to find a stretch, but that rests on error

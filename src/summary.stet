@@ -16,13 +16,13 @@ import ./scene { Side }
 // All that a summary needs of an outline: the caller's list, and its whole length.
 pub data Source { segments: [Segment], whole: F64 }
 
-pub fn Source.new(take outline: Outline, scale: Scale) -> Source {
-  claim identical(result.segments, old outline.given) and not result.whole.is_nan()
+// A repeated segment counts once.
+pub fn whole_length(outline: Outline, scale: Scale) -> F64 {
+  claim not result.is_nan()
 
   var distinct = copy outline.segments
   distinct.dedup()
-  whole = scale.restore_sum(exact_sum(distinct.map(segment => scale.apply(segment).length())))
-  Source { segments: outline.given, whole }
+  scale.restore_sum(exact_sum(distinct.map(segment => scale.apply(segment).length())))
 }
 
 // The report is the one that a check of these outlines gave, and the scale is the one that it used.
